@@ -1,0 +1,25 @@
+// Asset types that several modules' tests share.
+
+import ./assets { AssetType, Band }
+
+pub fn playground() -> AssetType {
+  AssetType {
+    name: "playground",
+    due_at: 40,
+    critical_at: 25,
+    bands: [
+      Band { up_to: 25, decline: 12, unit_cost: 1500 },
+      Band { up_to: 100, decline: 5, unit_cost: 800 },
+      Band { up_to: 40, decline: 10, unit_cost: 1000 },
+    ],
+  }
+}
+
+pub fn bench() -> AssetType {
+  AssetType {
+    name: "bench",
+    due_at: 30,
+    critical_at: none,
+    bands: [Band { up_to: 100, decline: 35, unit_cost: 100 }],
+  }
+}
