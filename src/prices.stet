@@ -1,0 +1,41 @@
+// What work costs in a given year.
+
+import big { Integer, is_rounded_quotient, power }
+import ./assets { Quantity }
+import ./money { Amount, Money }
+
+pub type Percent = Decimal(4)
+pub type Inflation = Percent where it > -100
+
+const percent_units = 1_000_000  // 100%, in a Percent's units
+const quantity_units = 100       // a quantity of 1, in a Quantity's units
+
+// One year's prices, as a multiple of the first year's. It's kept as an exact fraction, so that a
+// price is rounded just once, however far ahead the year is.
+pub type PriceIndex { numerator: Integer, denominator: Integer }
+  claim @numerator.value() > 0 and @denominator.value() > 0
+
+pub fn PriceIndex.after(years: Size, inflation: Inflation) -> PriceIndex {
+  claim result.numerator.value() == power(percent_units + inflation.units, years)
+  claim result.denominator.value() == power(percent_units, years)
+
+  whole = Integer.from_int(percent_units)
+  PriceIndex { numerator: whole.add_int(inflation.units).pow(years), denominator: whole.pow(years) }
+}
+
+// Returns the price to the nearest cent, with a half rounded up, or none if Money can't hold it.
+pub fn PriceIndex.price(self, unit_cost: Money, quantity: Quantity) -> Money? {
+  claim if result is some(price) {
+    is_rounded_quotient(
+      price.units,
+      @numerator.value() * unit_cost.units * quantity.units,
+      @denominator.value() * quantity_units,
+      :half_up,
+    )
+  }
+
+  exact = @numerator.mul_int(unit_cost.units).mul_int(quantity.units)
+  cents = exact.div_rounded(@denominator.mul_int(quantity_units), :half_up)
+    else panic("the denominator is positive")
+  Amount.units(try cents.to_int())
+}
