@@ -1,6 +1,6 @@
-// Asset types that several modules' tests share.
+// Assets that several modules' tests share.
 
-import ./assets { AssetType, Band }
+import ./assets { Asset, AssetType, Band, Condition }
 
 pub fn playground() -> AssetType {
   AssetType {
@@ -22,4 +22,8 @@ pub fn bench() -> AssetType {
     critical_at: none,
     bands: [Band { up_to: 100, decline: 35, unit_cost: 100 }],
   }
+}
+
+pub fn asset(id: Str, take kind: AssetType, condition: Condition) -> Asset {
+  Asset { id, name: "", kind: Frozen.of(kind), quantity: 1, condition }
 }

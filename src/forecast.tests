@@ -1,0 +1,127 @@
+import ./assets { AssetType, Band, Measure, Points }
+import ./prices { Percent }
+import ./samples { asset, bench, playground }
+
+fn from_2027(take amounts: List<Money>) -> Budgets { Budgets { first_year: 2027, amounts } }
+
+test "deferred work comes back more worn, dearer, and at last critical" {
+  years = forecast([asset("P1", playground(), 40)], from_2027([0, 0, 0, 5000]), 10)
+  job = Job { asset: 0, condition: 40, urgency: :routine, due_since: 2027, cost: 1000 }
+  expect years[0].plan.deferred == [job]
+  expect years[1].plan.deferred == [Job { ..job, condition: 30, cost: 1100 }]
+  expect years[2].plan.deferred == [Job { ..job, condition: 20, urgency: :critical, cost: 1815 }]
+  expect years[3].plan.renewed == [Job { ..job, condition: 8, urgency: :critical, cost: 1996.50 }]
+  expect years.map(year => year.backlog) == [1000, 1100, 1815, 0]
+}
+
+test "a renewed asset wears from new, and comes due afresh" {
+  years = forecast([asset("B1", bench(), 10)], from_2027([0, 100, 100, 100]), 0)
+  expect years.map(year => year.states[0].condition) == [10, 0, 65, 30]
+  expect years.map(year => year.plan.renewed.map(job => job.due_since)) == [[], [2027], [], [2030]]
+}
+
+test "leftover money doesn't roll over" {
+  years = forecast([asset("B1", bench(), 0)], from_2027([99, 99, 99]), 0)
+  expect years.all(year => year.plan.renewed.is_empty() and year.backlog == 100)
+}
+
+test "an empty inventory spends nothing" {
+  expect forecast([], from_2027([50]), 3).map(year => year.plan.unspent) == [50]
+}
+
+test "a price or a backlog that's too large to hold fails" {
+  band = Band { up_to: 100, decline: 1, unit_cost: Amount.units(Int.max_value()) }
+  dear = asset("B1", AssetType { ..bench(), bands: [band] }, 0)
+  expect forecast([dear], from_2027([0, 0]), 1) fails TooCostly { year: 2028 }
+  expect forecast([dear, dear], from_2027([0]), 0) fails TooCostly { year: 2027 }
+}
+
+// The model follows README.md in whole numbers, and calls none of the program's code. Its numbers
+// are coarse, so that ties and exact fits are common.
+type Tens = Int where 0 <= it <= 10
+type Few = Int where 1 <= it <= 3
+type ModelRate = Int where -20 <= it <= 50
+
+data ModelAsset {
+  condition: Tens,
+  quantity: Few,
+  due_at: Tens,
+  critical_at: Tens?,
+  poor_up_to: Tens,
+  sound: (Few, Tens),  // the decline and the cost above `poor_up_to`
+  poor: (Few, Tens),
+}
+
+// A job's place in the ranking: is routine, condition, due since, cents and position.
+type ModelJob = (Bool, Int, Int, Int, Int)
+
+// Thresholds have to be below new, so those of 10 stand for 0.
+fn below_new(tens: Tens) -> Int { tens % 10 * 10 }
+
+fn ModelAsset.rates(self, condition: Int) -> (Few, Tens) {
+  if condition <= below_new(@poor_up_to) { @poor } else { @sound }
+}
+
+// Returns each year's renewed jobs and deferred jobs.
+fn model(items: [ModelAsset], budgets: [Int], rate: Int) -> List<(List<ModelJob>, List<ModelJob>)> {
+  var conditions = items.map(item => item.condition * 10), waiting = Map<Int, Int>()
+  var years = List<(List<ModelJob>, List<ModelJob>)>()
+  for elapsed, budget in budgets {
+    var due = List<ModelJob>()
+    for at, item in items {
+      condition = conditions[at]
+      is_critical = item.critical_at is some(limit) and condition <= below_new(limit)
+      if not is_critical and condition > below_new(item.due_at) { continue }
+      exact = item.rates(condition).1 * 100 * item.quantity * (100 + rate).pow(elapsed)
+      price = (2 * exact + 100.pow(elapsed)) / (2 * 100.pow(elapsed))
+      due.push((not is_critical, condition, waiting.get(at) else (2027 + elapsed), price, at))
+    }
+
+    var left = budget * 100, renewed = List<ModelJob>()
+    while due.filter(job => job.3 <= left).min() is some(best) {
+      left -= best.3
+      conditions[best.4] = 100
+      renewed.push(best)
+      due.retain(job => job != best)
+    }
+
+    waiting = Map.of(due, job => (job.4, job.2))
+    years.push((renewed, due.sorted()))
+    for at, item in items {
+      conditions[at] = max(conditions[at] - item.rates(conditions[at]).0 * 10, 0)
+    }
+  }
+
+  years
+}
+
+fn model_band(up_to: Int, rates: (Few, Tens)) -> Band {
+  Band { up_to: Points(up_to), decline: Points(rates.0 * 10), unit_cost: Amount(rates.1) }
+}
+
+fn ModelAsset.real(self) -> Asset {
+  kind = AssetType {
+    name: "any",
+    due_at: Points(below_new(@due_at)),
+    critical_at: @critical_at.map(limit => Points(below_new(limit))),
+    bands: [model_band(100, @sound), model_band(below_new(@poor_up_to), @poor)],
+  }
+
+  Asset { ..asset("any", kind, Points(@condition * 10)), quantity: Measure(@quantity) }
+}
+
+fn as_model(job: Job) -> ModelJob {
+  (job.urgency is :routine, job.condition.units / 100, job.due_since, job.cost.units, job.asset)
+}
+
+test "the forecast agrees with a plain model" (
+  items: List<ModelAsset>,
+  budgets: [Tens; 7],
+  rate: ModelRate,
+) {
+  amounts = budgets.map(budget => budget * 3)
+  real_budgets = from_2027(amounts.map(amount => Amount(amount)))
+  years = forecast(items.map(item => item.real()), real_budgets, Percent(rate))
+  expect years.map(year => (year.plan.renewed.map(as_model), year.plan.deferred.map(as_model)))
+    == model(items, amounts, rate)
+}
