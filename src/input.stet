@@ -1,0 +1,140 @@
+// Turns the text of the planner's four files into assets and budgets.
+
+import unicode
+import ./assets {
+  Asset, AssetType, Band, Condition, Decline, Measure, Points, Quantity, Threshold, new_condition,
+}
+import ./forecast { Budgets, CalendarYear }
+import ./money { Amount, Money }
+import ./sheet { Mistake, Row, each_row }
+
+// A row of the types file, which is half of an AssetType.
+pub type Thresholds { name: Text, due_at: Threshold, critical_at: Threshold? }
+
+// Names and ids are compared by this key, so that "Bench" is the same as "bench".
+fn key(name: Str) -> Text { unicode.name_key(name) }
+
+fn read_condition(row: Row, column: Str) -> Condition {
+  expected = "a number from 0 to 100, with at most 2 decimal places"
+  row.parsed(column, expected, cell => Condition.of(try Points.read(cell)))
+}
+
+fn read_money(row: Row, column: Str) -> Money {
+  expected = "a plain amount such as 1250 or 1250.50, from 0 to about 92 quadrillion"
+  row.parsed(column, expected, cell => Money.of(try Amount.read(cell)))
+}
+
+fn parse_threshold(cell: Str) -> Threshold? { Threshold.of(try Points.read(cell)) }
+
+fn unknown_type(row: Row, name: Str) -> Mistake {
+  row.mistake("the type \"{name}\" isn't in the types file")
+}
+
+pub fn read_thresholds(text: Str) -> Map<Text, Thresholds> {
+  var types = Map<Text, Thresholds>()
+  each_row(text, ["type", "due_at", "critical_at"], row => {
+    name = row.filled_cell("type")
+    if types.has(key(name)) { fail row.mistake("the type \"{name}\" is listed twice") }
+
+    expected = "a condition from 0 to 99.99"
+    due_at = row.parsed("due_at", expected, parse_threshold)
+
+    // A blank isn't taken for "never", since a cell left out by accident would hide a danger.
+    critical_at: Threshold? = if key(row.cell("critical_at")) == "never" {
+      none
+    } else {
+      row.parsed("critical_at", "{expected} or the word never", parse_threshold)
+    }
+
+    if critical_at is some(limit) and limit > due_at {
+      fail row.mistake("critical_at is above due_at, but a lower condition is a worse one")
+    }
+
+    types[key(name)] = Thresholds { name, due_at, critical_at }
+  })
+
+  types
+}
+
+fn read_band(row: Row) -> Band {
+  expected = "a number from 0.01 to 100, with at most 2 decimal places"
+  Band {
+    up_to: read_condition(row, "up_to"),
+    decline: row.parsed("decline", expected, cell => Decline.of(try Points.read(cell))),
+    unit_cost: read_money(row, "cost"),
+  }
+}
+
+// Completes each type with its rows of the conditions file.
+pub fn read_conditions(text: Str, types: Map<Text, Thresholds>) -> Map<Text, Frozen<AssetType>> {
+  var bands_by_type = Map<Text, List<Band>>()
+  each_row(text, ["type", "up_to", "decline", "cost"], row => {
+    name = row.filled_cell("type")
+    if not types.has(key(name)) { fail unknown_type(row, name) }
+
+    band = read_band(row)
+    edit bands = bands_by_type.get_or_insert(key(name), [])
+    if bands.any(other => other.up_to == band.up_to) {
+      fail row.mistake("\"{name}\" already has a row with this up_to")
+    }
+
+    bands.push(band)
+  })
+
+  var complete = Map<Text, Frozen<AssetType>>()
+  for type_key, thresholds in types {
+    Thresholds { name, due_at, critical_at } = thresholds
+    bands = bands_by_type.swap_remove(type_key) else []
+    if not bands.any(band => band.up_to == new_condition) {
+      fail Mistake { line: none, message: "\"{name}\" needs a row whose up_to is 100" }
+    }
+
+    complete[type_key] = Frozen.of(AssetType { name, due_at, critical_at, bands })
+  }
+
+  complete
+}
+
+// Returns the assets in order of id, so that sorting the spreadsheet can't change who wins a tie.
+pub fn read_assets(text: Str, types: Map<Text, Frozen<AssetType>>) -> List<Asset> {
+  var assets = List<Asset>(), lines_by_id = Map<Text, Int>()
+  each_row(text, ["id", "type", "quantity", "condition"], row => {
+    id = row.filled_cell("id")
+    if lines_by_id.get(key(id)) is some(line) {
+      fail row.mistake("the id \"{id}\" is already on line {line}")
+    }
+
+    lines_by_id[key(id)] = row.line()
+    type_name = row.filled_cell("type")
+    kind = types.get(key(type_name)) else fail unknown_type(row, type_name)
+    expected = "a number above 0, with at most 2 decimal places"
+    quantity = row.parsed("quantity", expected, cell => Quantity.of(try Measure.read(cell)))
+    condition = read_condition(row, "condition")
+    assets.push(Asset { id, name: row.cell("name"), kind, quantity, condition })
+  })
+
+  assets.sort_by(asset => asset.id[..])
+  assets
+}
+
+pub fn read_budgets(text: Str) -> Budgets {
+  var by_year = Map<CalendarYear, Money>()
+  each_row(text, ["year", "budget"], row => {
+    year = row.parsed("year", "a year such as 2027", cell => CalendarYear.of(try cell.to_int()))
+    if by_year.has(year) { fail row.mistake("{year} is listed twice") }
+    by_year[year] = read_money(row, "budget")
+  })
+
+  first_year = by_year.keys().min() else fail Mistake { line: none, message: "there are no years" }
+  var amounts = List<Money>()
+  for year in first_year..first_year + by_year.size {
+    amount = by_year.get(year) else fail Mistake {
+      line: none,
+      message: "{year} is missing (give 0 for a year with no money)",
+    }
+
+    amounts.push(amount)
+  }
+
+  Budgets { first_year, amounts }
+}
