@@ -23,12 +23,41 @@ pub data Year {
 // A price or a backlog in this year is more than Money can hold.
 pub data TooCostly { year: Int }
 
-// Returns a job for each asset that's due.
+// Whether the job is this asset's, as it stands and is priced in this year.
+spec fn is_job_for(job: Job, asset: Asset, state: State, year: Int, prices: PriceIndex) -> Bool {
+  job.condition == state.condition
+    and asset.kind.urgency(state.condition) == job.urgency
+    and job.due_since == (state.deferred_since else year)
+    and prices.is_price(job.cost, asset.kind.band(state.condition).unit_cost, asset.quantity)
+}
+
+// Whether there's one job for each asset that's due, and no other.
+spec fn is_assessment(
+  jobs: [Job],
+  assets: [Asset],
+  states: [State],
+  year: Int,
+  prices: PriceIndex,
+) -> Bool {
+  states.size == assets.size
+    and every job in jobs {
+      job.asset < assets.size
+        and is_job_for(job, assets[job.asset], states[job.asset], year, prices)
+    }
+    and every at in 0..assets.size {
+      jobs.count(job => job.asset == at)
+        == Int(assets[at].kind.urgency(states[at].condition) is not none)
+    }
+}
+
 fn assess(assets: [Asset], states: [State], year: Int, prices: PriceIndex) -> List<Job> {
   require states.size == assets.size
+  claim if succeeds { is_assessment(result, assets, states, year, prices) }
 
   var jobs = List<Job>()
   for at, asset in assets {
+    invariant is_assessment(jobs, assets[..at], states[..at], year, prices)
+
     State { condition, deferred_since } = states[at]
     urgency = asset.kind.urgency(condition) else continue
     cost = prices.price(asset.kind.band(condition).unit_cost, asset.quantity)
@@ -54,6 +83,14 @@ fn plan_year(
   budget: Money,
   prices: PriceIndex,
 ) -> Year {
+  claim if succeeds {
+    result.number == number
+      and result.states == states
+      and result.plan.budget == budget
+      and result.backlog.units == cents(result.plan.deferred)
+      and is_assessment(result.plan.renewed + result.plan.deferred, assets, states, number, prices)
+  }
+
   plan = fund(assess(assets, states, number, prices), budget)
   backlog = total_cost(plan.deferred) else fail TooCostly { year: number }
   Year { number, states, plan, backlog }

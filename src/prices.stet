@@ -23,16 +23,19 @@ pub fn PriceIndex.after(years: Size, inflation: Inflation) -> PriceIndex {
   PriceIndex { numerator: whole.add_int(inflation.units).pow(years), denominator: whole.pow(years) }
 }
 
-// Returns the price to the nearest cent, with a half rounded up, or none if Money can't hold it.
+// Whether `price` is the exact one to the nearest cent, with a half rounded up.
+pub spec fn PriceIndex.is_price(self, price: Money, unit_cost: Money, quantity: Quantity) -> Bool {
+  is_rounded_quotient(
+    price.units,
+    @numerator.value() * unit_cost.units * quantity.units,
+    @denominator.value() * quantity_units,
+    :half_up,
+  )
+}
+
+// Returns none if the price is more than Money can hold.
 pub fn PriceIndex.price(self, unit_cost: Money, quantity: Quantity) -> Money? {
-  claim if result is some(price) {
-    is_rounded_quotient(
-      price.units,
-      @numerator.value() * unit_cost.units * quantity.units,
-      @denominator.value() * quantity_units,
-      :half_up,
-    )
-  }
+  claim if result is some(price) { @is_price(price, unit_cost, quantity) }
 
   exact = @numerator.mul_int(unit_cost.units).mul_int(quantity.units)
   cents = exact.div_rounded(@denominator.mul_int(quantity_units), :half_up)
