@@ -16,6 +16,7 @@ pub data State { condition: Condition, deferred_since: Int? = none }
 pub data Year {
   number: Int,
   states: List<State>,  // There's one for each asset, in the inventory's order.
+  prices: PriceIndex,
   plan: Plan,
   backlog: Money,
 }
@@ -81,23 +82,37 @@ fn plan_year(
   take states: List<State>,
   number: Int,
   budget: Money,
-  prices: PriceIndex,
+  take prices: PriceIndex,
 ) -> Year {
   claim if succeeds {
     result.number == number
       and result.states == states
       and result.plan.budget == budget
       and result.backlog.units == cents(result.plan.deferred)
-      and is_assessment(result.plan.renewed + result.plan.deferred, assets, states, number, prices)
+      and is_assessment(result.jobs(), assets, states, number, prices)
   }
 
   plan = fund(assess(assets, states, number, prices), budget)
   backlog = total_cost(plan.deferred) else fail TooCostly { year: number }
-  Year { number, states, plan, backlog }
+  Year { number, states, prices, plan, backlog }
 }
 
-// Returns the states at the start of the next year. What was renewed wears too, from new.
+spec fn Year.jobs(self) -> [Job] { @plan.renewed + @plan.deferred }
+
+// Whether `next` is how the year leaves the assets. What was renewed wears too, from new.
+spec fn leads_to(assets: [Asset], year: Year, next: [State]) -> Bool {
+  next.size == assets.size == year.states.size and every at in 0..assets.size {
+    is_renewed = year.plan.renewed.any(job => job.asset == at)
+    start = if is_renewed { new_condition } else { year.states[at].condition }
+    next[at].condition == assets[at].kind.worn(start)
+  }
+}
+
+// Returns the states at the start of the next year.
 fn states_after(assets: [Asset], year: Year) -> List<State> {
+  require year.states.size == assets.size
+  claim leads_to(assets, year, result)
+
   var states = year.states.map(state => State { condition: state.condition })
   for job in year.plan.renewed { states[job.asset].condition = new_condition }
   for job in year.plan.deferred { states[job.asset].deferred_since = job.due_since }
@@ -105,9 +120,37 @@ fn states_after(assets: [Asset], year: Year) -> List<State> {
   states
 }
 
+// Whether these are the first years of the forecast.
+spec fn is_forecast(
+  years: [Year],
+  assets: [Asset],
+  budgets: Budgets,
+  inflation: Inflation,
+) -> Bool {
+  years.size <= budgets.amounts.size and every elapsed in 0..years.size {
+    year = years[elapsed]
+    year.number == budgets.first_year + elapsed
+      and year.plan.budget == budgets.amounts[elapsed]
+      and year.backlog.units == cents(year.plan.deferred)
+      and year.prices.is_after(elapsed, inflation)
+      and is_assessment(year.jobs(), assets, year.states, year.number, year.prices)
+      and if elapsed == 0 {
+        every at in 0..assets.size { year.states[at].condition == assets[at].condition }
+      } else {
+        leads_to(assets, years[elapsed - 1], year.states)
+      }
+  }
+}
+
 pub fn forecast(assets: [Asset], budgets: Budgets, inflation: Inflation) -> List<Year> {
+  claim if succeeds {
+    is_forecast(result, assets, budgets, inflation) and result.size == budgets.amounts.size
+  }
+
   var years = List<Year>()
   for elapsed, budget in budgets.amounts {
+    invariant years.size == elapsed and is_forecast(years, assets, budgets, inflation)
+
     states = match years.last() {
       some(previous) => states_after(assets, previous)
       none => assets.map(asset => State { condition: asset.condition })
@@ -118,4 +161,57 @@ pub fn forecast(assets: [Asset], budgets: Budgets, inflation: Inflation) -> List
   }
 
   years
+}
+
+// These two say what mustn't happen to a planner, without reference to the tables.
+
+// Deferred work is back the next year, more worn, and no less urgent.
+pub proof fn deferred_work_comes_back(
+  assets: [Asset],
+  budgets: Budgets,
+  inflation: Inflation,
+  years: [Year],
+  elapsed: Size,
+  job: Job,
+) {
+  require is_forecast(years, assets, budgets, inflation)
+  require elapsed + 1 < years.size and years[elapsed].plan.deferred.has(job)
+  claim any again in years[elapsed + 1].jobs() {
+    again.asset == job.asset
+      and (again.condition < job.condition or again.condition == job.condition == 0)
+      and if job.urgency is :critical { again.urgency is :critical }
+  }
+
+  spec year = years[elapsed]
+  spec next = years[elapsed + 1]
+  spec at = job.asset
+  prove is_assessment(year.jobs(), assets, year.states, year.number, year.prices)
+  prove is_assessment(next.jobs(), assets, next.states, next.number, next.prices)
+  prove leads_to(assets, year, next.states)
+  prove year.jobs().has(job)
+  prove at < assets.size and is_job_for(job, assets[at], year.states[at], year.number, year.prices)
+
+  // The asset had just one job, so it wasn't renewed. It wears, and so it's still due.
+  prove year.jobs().count(each => each.asset == at) == 1
+  prove year.plan.deferred.count(each => each.asset == at) >= 1
+  prove not year.plan.renewed.any(each => each.asset == at)
+  prove next.states[at].condition == assets[at].kind.worn(job.condition)
+  prove assets[at].kind.urgency(next.states[at].condition) is not none
+  prove next.jobs().count(each => each.asset == at) == 1
+  prove any again in next.jobs() { again.asset == at }
+}
+
+// No asset gets better unless its renewal was paid for.
+pub proof fn nothing_mends_itself(
+  assets: [Asset],
+  budgets: Budgets,
+  inflation: Inflation,
+  years: [Year],
+  elapsed: Size,
+  at: Size,
+) {
+  require is_forecast(years, assets, budgets, inflation)
+  require elapsed + 1 < years.size and at < assets.size
+  claim years[elapsed + 1].states[at].condition <= years[elapsed].states[at].condition
+    or years[elapsed].plan.renewed.any(job => job.asset == at)
 }

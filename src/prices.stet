@@ -15,9 +15,14 @@ const quantity_units = 100       // a quantity of 1, in a Quantity's units
 pub type PriceIndex { numerator: Integer, denominator: Integer }
   claim @numerator.value() > 0 and @denominator.value() > 0
 
+// Whether this is (1 + inflation) to the power `years`.
+pub spec fn PriceIndex.is_after(self, years: Int, inflation: Inflation) -> Bool {
+  @numerator.value() == power(percent_units + inflation.units, years)
+    and @denominator.value() == power(percent_units, years)
+}
+
 pub fn PriceIndex.after(years: Size, inflation: Inflation) -> PriceIndex {
-  claim result.numerator.value() == power(percent_units + inflation.units, years)
-  claim result.denominator.value() == power(percent_units, years)
+  claim result.is_after(years, inflation)
 
   whole = Integer.from_int(percent_units)
   PriceIndex { numerator: whole.add_int(inflation.units).pow(years), denominator: whole.pow(years) }
