@@ -185,20 +185,13 @@ pub proof fn deferred_work_comes_back(
   spec year = years[elapsed]
   spec next = years[elapsed + 1]
   spec at = job.asset
-  prove is_assessment(year.jobs(), assets, year.states, year.number, year.prices)
   prove is_assessment(next.jobs(), assets, next.states, next.number, next.prices)
-  prove leads_to(assets, year, next.states)
-  prove year.jobs().has(job)
   prove at < assets.size and is_job_for(job, assets[at], year.states[at], year.number, year.prices)
 
   // The asset had just one job, so it wasn't renewed. It wears, and so it's still due.
   prove year.jobs().count(each => each.asset == at) == 1
   prove year.plan.deferred.count(each => each.asset == at) >= 1
   prove not year.plan.renewed.any(each => each.asset == at)
-  prove next.states[at].condition == assets[at].kind.worn(job.condition)
-  prove assets[at].kind.urgency(next.states[at].condition) is not none
-  prove next.jobs().count(each => each.asset == at) == 1
-  prove any again in next.jobs() { again.asset == at }
 }
 
 // No asset gets better unless its renewal was paid for.

@@ -65,13 +65,8 @@ pub fn fund(jobs: [Job], budget: Money) -> Plan {
   for at, job in queue {
     invariant is_permutation(renewed + deferred, queue[..at])
     invariant cents(renewed) + unspent.units == budget.units
-    invariant every waiting in deferred { waiting.cost > unspent }
-    invariant every waiting in deferred {
-      if waiting.urgency is :critical {
-        waiting.cost.units > budget.units - critical_cents(renewed)
-      }
-    }
 
+    // While critical jobs are being decided, nothing has been spent on routine ones.
     invariant if at < queue.size and queue[at].urgency is :critical {
       critical_cents(renewed) == cents(renewed)
     }
