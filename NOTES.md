@@ -18,3 +18,17 @@
 7. Nothing is deferred that the year's unspent money could have paid for.
 
 ## Other rules that a user would notice
+- A decline of 0 is refused, since deferred work has to get worse. So is a threshold of 100, since a
+  new asset can't be due.
+- `critical_at` above `due_at` is refused, as a sign of swapped columns or of a scale that runs the
+  other way.
+- A blank `critical_at` or `quantity` is refused, since a default could hide a danger or a cost.
+- Column names, type names and ids are matched without regard to case or the spaces around them. A
+  repeated id, type, year or `up_to` is refused, as is a type that isn't in the types file.
+- Blank rows are skipped. An inventory may be empty, but there has to be a budget year.
+- Years run from 1 to 9999. Inflation may be negative, but has to be above -100%.
+- The order of the rows in a file never changes the forecast. Ids break ties as text, so A10 comes
+  before A2.
+- The first mistake in the files is reported with its file, and its line if it has one, and no report
+  is printed.
+- An asset that's already due in the first year is shown as due since that year.
