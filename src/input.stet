@@ -104,7 +104,7 @@ pub fn read_assets(text: Str, types: Map<Text, Frozen<AssetType>>) -> List<Asset
       fail row.mistake("the id \"{id}\" is already on line {line}")
     }
 
-    lines_by_id[key(id)] = row.line()
+    lines_by_id[key(id)] = row.line
     type_name = row.filled_cell("type")
     kind = types.get(key(type_name)) else fail unknown_type(row, type_name)
     expected = "a number above 0, with at most 2 decimal places"
