@@ -53,6 +53,13 @@ pub fn AssetType.band(self, condition: Condition) -> Band {
 pub fn AssetType.worn(self, condition: Condition) -> Condition {
   claim result < condition or result == condition == 0
 
+  // It loses just what its own band says, unless that's more than it has left.
+  claim any band in @bands {
+    condition <= band.up_to
+      and not @bands.any(other => condition <= other.up_to < band.up_to)
+      and if band.decline < condition { result + band.decline == condition } else { result == 0 }
+  }
+
   max(condition - @band(condition).decline, 0)
 }
 

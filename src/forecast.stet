@@ -98,25 +98,70 @@ fn plan_year(
 }
 
 spec fn Year.jobs(self) -> [Job] { @plan.renewed + @plan.deferred }
+pub spec fn Year.renews(self, at: Int) -> Bool { @plan.renewed.any(job => job.asset == at) }
+spec fn Year.defers(self, at: Int) -> Bool { @plan.deferred.any(job => job.asset == at) }
 
 // Whether `next` is how the year leaves the assets. What was renewed wears too, from new.
 spec fn leads_to(assets: [Asset], year: Year, next: [State]) -> Bool {
   next.size == assets.size == year.states.size and every at in 0..assets.size {
-    is_renewed = year.plan.renewed.any(job => job.asset == at)
-    start = if is_renewed { new_condition } else { year.states[at].condition }
+    start = if year.renews(at) { new_condition } else { year.states[at].condition }
     next[at].condition == assets[at].kind.worn(start)
+      and if year.defers(at) {
+        next[at].deferred_since == (year.states[at].deferred_since else year.number)
+      } else {
+        next[at].deferred_since is none
+      }
   }
 }
 
 // Returns the states at the start of the next year.
 fn states_after(assets: [Asset], year: Year) -> List<State> {
   require year.states.size == assets.size
+  proved require is_assessment(year.jobs(), assets, year.states, year.number, year.prices)
   claim leads_to(assets, year, result)
 
   var states = year.states.map(state => State { condition: state.condition })
-  for job in year.plan.renewed { states[job.asset].condition = new_condition }
-  for job in year.plan.deferred { states[job.asset].deferred_since = job.due_since }
-  for at, asset in assets { states[at].condition = asset.kind.worn(states[at].condition) }
+  for done, job in year.plan.renewed {
+    invariant states.size == assets.size and every at in 0..assets.size {
+      is_renewed = year.plan.renewed[..done].any(each => each.asset == at)
+      states[at].deferred_since is none
+        and states[at].condition
+          == if is_renewed { new_condition } else { year.states[at].condition }
+    }
+
+    states[job.asset].condition = new_condition
+  }
+
+  spec renewed = states
+  prove every job in year.plan.deferred {
+    job.asset < assets.size
+      and job.due_since == (year.states[job.asset].deferred_since else year.number)
+  }
+
+  for done, job in year.plan.deferred {
+    invariant states.size == assets.size and every at in 0..assets.size {
+      states[at].condition == renewed[at].condition
+        and if year.plan.deferred[..done].any(each => each.asset == at) {
+          states[at].deferred_since == (year.states[at].deferred_since else year.number)
+        } else {
+          states[at].deferred_since is none
+        }
+    }
+
+    states[job.asset].deferred_since = job.due_since
+  }
+
+  spec unworn = states
+  for at, asset in assets {
+    invariant states.size == assets.size and states[at..] == unworn[at..]
+    invariant every done in 0..at {
+      states[done].deferred_since == unworn[done].deferred_since
+        and states[done].condition == assets[done].kind.worn(unworn[done].condition)
+    }
+
+    states[at].condition = asset.kind.worn(states[at].condition)
+  }
+
   states
 }
 
@@ -135,7 +180,7 @@ spec fn is_forecast(
       and year.prices.is_after(elapsed, inflation)
       and is_assessment(year.jobs(), assets, year.states, year.number, year.prices)
       and if elapsed == 0 {
-        every at in 0..assets.size { year.states[at].condition == assets[at].condition }
+        every at in 0..assets.size { year.states[at] == State { condition: assets[at].condition } }
       } else {
         leads_to(assets, years[elapsed - 1], year.states)
       }
@@ -163,9 +208,9 @@ pub fn forecast(assets: [Asset], budgets: Budgets, inflation: Inflation) -> List
   years
 }
 
-// These two say what mustn't happen to a planner, without reference to the tables.
+// These say what mustn't happen to a planner, without reference to the tables.
 
-// Deferred work is back the next year, more worn, and no less urgent.
+// Deferred work is back the next year, more worn, no less urgent, and with its wait remembered.
 pub proof fn deferred_work_comes_back(
   assets: [Asset],
   budgets: Budgets,
@@ -178,6 +223,7 @@ pub proof fn deferred_work_comes_back(
   require elapsed + 1 < years.size and years[elapsed].plan.deferred.has(job)
   claim any again in years[elapsed + 1].jobs() {
     again.asset == job.asset
+      and again.due_since == job.due_since
       and (again.condition < job.condition or again.condition == job.condition == 0)
       and if job.urgency is :critical { again.urgency is :critical }
   }
@@ -206,5 +252,49 @@ pub proof fn nothing_mends_itself(
   require is_forecast(years, assets, budgets, inflation)
   require elapsed + 1 < years.size and at < assets.size
   claim years[elapsed + 1].states[at].condition <= years[elapsed].states[at].condition
-    or years[elapsed].plan.renewed.any(job => job.asset == at)
+    or years[elapsed].renews(at)
+}
+
+// A job's wait is neither made up nor cut short. Its asset was deferred in every year from
+// `due_since` until now, and not in the year before that.
+pub proof fn due_since_is_when_the_wait_began(
+  assets: [Asset],
+  budgets: Budgets,
+  inflation: Inflation,
+  years: [Year],
+  elapsed: Size,
+  job: Job,
+) {
+  require is_forecast(years, assets, budgets, inflation)
+  require elapsed < years.size and years[elapsed].jobs().has(job)
+  claim is_start_of_wait(job.due_since - budgets.first_year, years[..elapsed], job.asset)
+
+  wait_is_tracked(assets, budgets, inflation, years, elapsed, job.asset)
+}
+
+// Whether the asset is deferred in `years[start]` and all that follow, but not in the one before.
+spec fn is_start_of_wait(start: Int, years: [Year], at: Int) -> Bool {
+  0 <= start <= years.size
+    and every waited in start..years.size { years[waited].defers(at) }
+    and (start == 0 or not years[start - 1].defers(at))
+}
+
+proof fn wait_is_tracked(
+  assets: [Asset],
+  budgets: Budgets,
+  inflation: Inflation,
+  years: [Year],
+  elapsed: Size,
+  at: Size,
+) {
+  require is_forecast(years, assets, budgets, inflation)
+  require elapsed < years.size and at < assets.size
+
+  spec since = years[elapsed].states[at].deferred_since else years[elapsed].number
+  claim is_start_of_wait(since - budgets.first_year, years[..elapsed], at)
+
+  if elapsed > 0 {
+    wait_is_tracked(assets, budgets, inflation, years, elapsed - 1, at)
+    prove leads_to(assets, years[elapsed - 1], years[elapsed].states)
+  }
 }
