@@ -2,7 +2,7 @@
 
 import ./assets { Asset, Condition, new_condition }
 import ./funding { Job, Plan, cents, fund }
-import ./money { Amount, Money }
+import ./money { Amount, Money, is_too_much }
 import ./prices { Inflation, PriceIndex }
 
 pub type CalendarYear = Int where 1 <= it <= 9999
@@ -51,13 +51,36 @@ spec fn is_assessment(
     }
 }
 
+// The most that renewing this asset could cost, whatever its condition.
+spec fn dearest_cents(asset: Asset, prices: PriceIndex) -> Int {
+  claim result >= 0
+  claim every band in asset.kind.bands { prices.cents(band.unit_cost, asset.quantity) <= result }
+
+  var dearest = 0
+  for band in asset.kind.bands {
+    dearest = max(dearest, prices.cents(band.unit_cost, asset.quantity))
+  }
+
+  dearest
+}
+
+// What it would cost to renew every asset at once, each at its dearest.
+spec fn worst_case_cents(assets: [Asset], prices: PriceIndex) -> Int {
+  assets.sum(asset => dearest_cents(asset, prices))
+}
+
 fn assess(assets: [Asset], states: [State], year: Int, prices: PriceIndex) -> List<Job> {
   require states.size == assets.size
   claim if succeeds { is_assessment(result, assets, states, year, prices) }
+  claim if succeeds { cents(result) <= worst_case_cents(assets, prices) }
+  claim if fails costly {
+    costly.year == year and is_too_much(worst_case_cents(assets, prices))
+  }
 
   var jobs = List<Job>()
   for at, asset in assets {
     invariant is_assessment(jobs, assets[..at], states[..at], year, prices)
+    invariant cents(jobs) <= worst_case_cents(assets[..at], prices)
 
     State { condition, deferred_since } = states[at]
     urgency = asset.kind.urgency(condition) else continue
@@ -71,6 +94,7 @@ fn assess(assets: [Asset], states: [State], year: Int, prices: PriceIndex) -> Li
 
 fn total_cost(jobs: [Job]) -> Money? {
   claim if result is some(total) { total.units == cents(jobs) }
+  claim (result is none) == is_too_much(cents(jobs))
 
   var total: Amount = 0
   for job in jobs { total = try total.checked_add(job.cost) }
@@ -90,6 +114,10 @@ fn plan_year(
       and result.plan.budget == budget
       and result.backlog.units == cents(result.plan.deferred)
       and is_assessment(result.jobs(), assets, states, number, prices)
+  }
+
+  claim if fails costly {
+    costly.year == number and is_too_much(worst_case_cents(assets, prices))
   }
 
   plan = fund(assess(assets, states, number, prices), budget)
@@ -191,6 +219,17 @@ pub fn forecast(assets: [Asset], budgets: Budgets, inflation: Inflation) -> List
   claim if succeeds {
     is_forecast(result, assets, budgets, inflation) and result.size == budgets.amounts.size
   }
+
+  // No real park is refused. It takes a year in which renewing all of it could cost more than Money
+  // can hold.
+  claim if fails costly {
+    elapsed = costly.year - budgets.first_year
+    0 <= elapsed < budgets.amounts.size
+      and is_too_much(worst_case_cents(assets, PriceIndex.after(elapsed, inflation)))
+  }
+
+  claim never panics except ["deep recursion"]  // `big` multiplies and divides by halves.
+  claim terminates
 
   var years = List<Year>()
   for elapsed, budget in budgets.amounts {

@@ -36,6 +36,13 @@ test "a price or a backlog that's too large to hold fails" {
   expect forecast([dear, dear], from_2027([0]), 0) fails TooCostly { year: 2027 }
 }
 
+test "the largest backlog is accepted, and so is any price that doesn't come up" {
+  largest = Amount.units(Int.max_value())
+  kind = AssetType { ..bench(), bands: [Band { up_to: 100, decline: 1, unit_cost: largest }] }
+  assets = [asset("B1", kind, 0), asset("B2", kind, 100)]
+  expect forecast(assets, from_2027([0, 0]), 0).map(year => year.backlog) == [largest, largest]
+}
+
 // The model follows README.md in whole numbers, and calls none of the program's code. Its numbers
 // are coarse, so that ties and exact fits are common.
 type Tens = Int where 0 <= it <= 10

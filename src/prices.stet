@@ -2,7 +2,7 @@
 
 import big { Integer, is_rounded_quotient, power }
 import ./assets { Quantity }
-import ./money { Amount, Money }
+import ./money { Amount, Money, is_too_much }
 
 pub type Percent = Decimal(4)
 pub type Inflation = Percent where it > -100
@@ -38,9 +38,21 @@ pub spec fn PriceIndex.is_price(self, price: Money, unit_cost: Money, quantity: 
   )
 }
 
+// The price in cents, however large it is.
+pub spec fn PriceIndex.cents(self, unit_cost: Money, quantity: Quantity) -> Int {
+  claim result >= 0
+
+  divisor = @denominator.value() * quantity_units
+  (2 * @numerator.value() * unit_cost.units * quantity.units + divisor) / (2 * divisor)
+}
+
 // Returns none if the price is more than Money can hold.
 pub fn PriceIndex.price(self, unit_cost: Money, quantity: Quantity) -> Money? {
   claim if result is some(price) { @is_price(price, unit_cost, quantity) }
+  claim match result {
+    some(price) => price.units == @cents(unit_cost, quantity)
+    none => is_too_much(@cents(unit_cost, quantity))
+  }
 
   exact = @numerator.mul_int(unit_cost.units).mul_int(quantity.units)
   cents = exact.div_rounded(@denominator.mul_int(quantity_units), :half_up)
