@@ -33,7 +33,7 @@ spec fn is_job_for(job: Job, asset: Asset, state: State, year: Int, prices: Pric
 }
 
 // Whether there's one job for each asset that's due, and no other.
-spec fn is_assessment(
+pub spec fn is_assessment(
   jobs: [Job],
   assets: [Asset],
   states: [State],
@@ -125,9 +125,9 @@ fn plan_year(
   Year { number, states, prices, plan, backlog }
 }
 
-spec fn Year.jobs(self) -> [Job] { @plan.renewed + @plan.deferred }
+pub spec fn Year.jobs(self) -> [Job] { @plan.renewed + @plan.deferred }
 pub spec fn Year.renews(self, at: Int) -> Bool { @plan.renewed.any(job => job.asset == at) }
-spec fn Year.defers(self, at: Int) -> Bool { @plan.deferred.any(job => job.asset == at) }
+pub spec fn Year.defers(self, at: Int) -> Bool { @plan.deferred.any(job => job.asset == at) }
 
 // Whether `next` is how the year leaves the assets. What was renewed wears too, from new.
 spec fn leads_to(assets: [Asset], year: Year, next: [State]) -> Bool {
@@ -193,19 +193,11 @@ fn states_after(assets: [Asset], year: Year) -> List<State> {
   states
 }
 
-// Whether these are the first years of the forecast.
-spec fn is_forecast(
-  years: [Year],
-  assets: [Asset],
-  budgets: Budgets,
-  inflation: Inflation,
-) -> Bool {
-  years.size <= budgets.amounts.size and every elapsed in 0..years.size {
+// Whether these years start from the inventory, and each follows from the one before.
+pub spec fn is_history(years: [Year], assets: [Asset]) -> Bool {
+  every elapsed in 0..years.size {
     year = years[elapsed]
-    year.number == budgets.first_year + elapsed
-      and year.plan.budget == budgets.amounts[elapsed]
-      and year.backlog.units == cents(year.plan.deferred)
-      and year.prices.is_after(elapsed, inflation)
+    year.number == years[0].number + elapsed
       and is_assessment(year.jobs(), assets, year.states, year.number, year.prices)
       and if elapsed == 0 {
         every at in 0..assets.size { year.states[at] == State { condition: assets[at].condition } }
@@ -213,6 +205,24 @@ spec fn is_forecast(
         leads_to(assets, years[elapsed - 1], year.states)
       }
   }
+}
+
+// Whether these are the first years of the forecast.
+pub spec fn is_forecast(
+  years: [Year],
+  assets: [Asset],
+  budgets: Budgets,
+  inflation: Inflation,
+) -> Bool {
+  is_history(years, assets)
+    and years.size <= budgets.amounts.size
+    and every elapsed in 0..years.size {
+      year = years[elapsed]
+      year.number == budgets.first_year + elapsed
+        and year.plan.budget == budgets.amounts[elapsed]
+        and year.backlog.units == cents(year.plan.deferred)
+        and year.prices.is_after(elapsed, inflation)
+    }
 }
 
 pub fn forecast(assets: [Asset], budgets: Budgets, inflation: Inflation) -> List<Year> {
@@ -250,15 +260,8 @@ pub fn forecast(assets: [Asset], budgets: Budgets, inflation: Inflation) -> List
 // These say what mustn't happen to a planner, without reference to the tables.
 
 // Deferred work is back the next year, more worn, no less urgent, and with its wait remembered.
-pub proof fn deferred_work_comes_back(
-  assets: [Asset],
-  budgets: Budgets,
-  inflation: Inflation,
-  years: [Year],
-  elapsed: Size,
-  job: Job,
-) {
-  require is_forecast(years, assets, budgets, inflation)
+pub proof fn deferred_work_comes_back(assets: [Asset], years: [Year], elapsed: Size, job: Job) {
+  require is_history(years, assets)
   require elapsed + 1 < years.size and years[elapsed].plan.deferred.has(job)
   claim any again in years[elapsed + 1].jobs() {
     again.asset == job.asset
@@ -280,15 +283,8 @@ pub proof fn deferred_work_comes_back(
 }
 
 // No asset gets better unless its renewal was paid for.
-pub proof fn nothing_mends_itself(
-  assets: [Asset],
-  budgets: Budgets,
-  inflation: Inflation,
-  years: [Year],
-  elapsed: Size,
-  at: Size,
-) {
-  require is_forecast(years, assets, budgets, inflation)
+pub proof fn nothing_mends_itself(assets: [Asset], years: [Year], elapsed: Size, at: Size) {
+  require is_history(years, assets)
   require elapsed + 1 < years.size and at < assets.size
   claim years[elapsed + 1].states[at].condition <= years[elapsed].states[at].condition
     or years[elapsed].renews(at)
@@ -298,42 +294,33 @@ pub proof fn nothing_mends_itself(
 // `due_since` until now, and not in the year before that.
 pub proof fn due_since_is_when_the_wait_began(
   assets: [Asset],
-  budgets: Budgets,
-  inflation: Inflation,
   years: [Year],
   elapsed: Size,
   job: Job,
 ) {
-  require is_forecast(years, assets, budgets, inflation)
+  require is_history(years, assets)
   require elapsed < years.size and years[elapsed].jobs().has(job)
-  claim is_start_of_wait(job.due_since - budgets.first_year, years[..elapsed], job.asset)
+  claim is_start_of_wait(job.due_since - years[0].number, years[..elapsed], job.asset)
 
-  wait_is_tracked(assets, budgets, inflation, years, elapsed, job.asset)
+  wait_is_tracked(assets, years, elapsed, job.asset)
 }
 
 // Whether the asset is deferred in `years[start]` and all that follow, but not in the one before.
-spec fn is_start_of_wait(start: Int, years: [Year], at: Int) -> Bool {
+pub spec fn is_start_of_wait(start: Int, years: [Year], at: Int) -> Bool {
   0 <= start <= years.size
     and every waited in start..years.size { years[waited].defers(at) }
     and (start == 0 or not years[start - 1].defers(at))
 }
 
-proof fn wait_is_tracked(
-  assets: [Asset],
-  budgets: Budgets,
-  inflation: Inflation,
-  years: [Year],
-  elapsed: Size,
-  at: Size,
-) {
-  require is_forecast(years, assets, budgets, inflation)
+proof fn wait_is_tracked(assets: [Asset], years: [Year], elapsed: Size, at: Size) {
+  require is_history(years, assets)
   require elapsed < years.size and at < assets.size
 
   spec since = years[elapsed].states[at].deferred_since else years[elapsed].number
-  claim is_start_of_wait(since - budgets.first_year, years[..elapsed], at)
+  claim is_start_of_wait(since - years[0].number, years[..elapsed], at)
 
   if elapsed > 0 {
-    wait_is_tracked(assets, budgets, inflation, years, elapsed - 1, at)
+    wait_is_tracked(assets, years, elapsed - 1, at)
     prove leads_to(assets, years[elapsed - 1], years[elapsed].states)
   }
 }

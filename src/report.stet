@@ -2,17 +2,12 @@
 
 import unicode { Align, format_table }
 import ./assets { Asset, Urgency }
-import ./forecast { Year }
+import ./exposures { Exposure, exposures, unfunded_critical }
+import ./forecast { Year, is_history }
 import ./funding { Job, Plan }
 import ./money { Money }
 
 fn money_text(amount: Money) -> Text { amount.text().with_commas() }
-
-fn unfunded_critical(plan: Plan) -> List<Job> {
-  claim every job in plan.deferred { result.has(job) == (job.urgency is :critical) }
-
-  plan.deferred.filter(job => job.urgency is :critical)
-}
 
 table status(is_renewed: Bool, urgency: Urgency) -> Str {
   true  | :critical => "renewed (safety)"
@@ -75,25 +70,6 @@ fn summary_row(year: Year) -> List<Text> {
   ]
 }
 
-// A run of years in which one job was safety-critical and unfunded. `job` is as in the last of
-// them.
-type Exposure { first_year: Int, last_year: Int, job: Job }
-
-// These come in the order that they began.
-fn exposures(years: [Year]) -> List<Exposure> {
-  // An asset that's renewed and wears out again has a new job, with a later `due_since`.
-  var by_job = Map<(Size, Int), Exposure>()
-  for year in years {
-    for job in unfunded_critical(year.plan) {
-      key = (job.asset, job.due_since)
-      first_year = by_job.get(key)?.first_year else year.number
-      by_job[key] = Exposure { first_year, last_year: year.number, job }
-    }
-  }
-
-  by_job.values()
-}
-
 fn exposure_row(assets: [Asset], exposure: Exposure, final_year: Int) -> List<Text> {
   Exposure { first_year, last_year, job } = exposure
   asset = assets[job.asset]
@@ -110,7 +86,9 @@ fn exposure_row(assets: [Asset], exposure: Exposure, final_year: Int) -> List<Te
 }
 
 fn safety_section(assets: [Asset], years: [Year]) -> Text {
-  found = exposures(years)
+  proved require is_history(years, assets)
+
+  found = exposures(years, proof_only(assets))
   if found.is_empty() { return "No safety-critical work goes unfunded.\n" }
 
   final_year = years[years.size - 1].number
@@ -121,6 +99,8 @@ fn safety_section(assets: [Asset], years: [Year]) -> Text {
 
 // A line for each year, and then every unfunded danger. Those come last, to stay on the screen.
 pub fn summary(assets: [Asset], years: [Year]) -> Text {
+  proved require is_history(years, assets)
+
   var rows: List<List<Text>> = [
     ["Year", "Budget", "Spent", "Unspent", "Backlog", "Renewed", "Deferred", "Unfunded safety"],
   ]

@@ -96,5 +96,32 @@ test "each unfunded danger is named in its year and at the end" (
   }
 }
 
+test "the closing list's outcomes are the renewals that were made" (
+  conditions: List<WholeCondition>,
+  budgets: [Hundreds; 8],
+) {
+  // The last of these types is dangerous again in the year after its renewal.
+  kinds = [playground(), fragile_bench(), AssetType { ..bench(), due_at: 70, critical_at: 70 }]
+  var assets = List<Asset>()
+  for at, condition in conditions { assets.push(asset("{at}", kinds[at % 3], Points(condition))) }
+
+  years = from_2027(assets, budgets.map(budget => Money(budget * 50)))
+  text = summary(assets, years)
+  (_, list) = text.cut_text("Outcome")
+  for line in (list else "\n").lines()[1..] {
+    [id, _, span, ..] = line.words().list() else panic("a row has an id, a type and a span")
+    renewal = years.first_where(
+      year => "{year.number}" >= span.first_bytes(4)
+        and year.plan.renewed.any(job => "{job.asset}" == id)
+    )
+    if renewal is some(year) {
+      expect line.ends_with("  renewed in {year.number}")
+    } else {
+      job = years[7].plan.deferred.first_where(job => "{job.asset}" == id) else panic("it's lost")
+      expect line.ends_with("  STILL UNFUNDED, needs {job.cost.text().with_commas()}")
+    }
+  }
+}
+
 // Whether a span such as 2027 or 2027-2029 includes the year.
 fn covers(span: Str, year: Int) -> Bool { span.first_bytes(4) <= "{year}" <= span.last_bytes(4) }
