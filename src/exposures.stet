@@ -46,17 +46,22 @@ pub spec fn Exposure.ends_only_by_renewal(self, years: [Year]) -> Bool {
   }
 }
 
+// Whether these cover every safety-critical job that goes unfunded, and each of them is true.
+pub spec fn are_all_exposures(found: [Exposure], years: [Year]) -> Bool {
+  every year in years {
+    every job in year.plan.deferred {
+      if job.urgency is :critical { found.any(exposure => exposure.covers(year, job)) }
+    }
+  }
+    and every exposure in found {
+      exposure.is_real(years) and exposure.ends_only_by_renewal(years)
+    }
+}
+
 // These come in the order that they began.
 pub fn exposures(years: [Year], assets: ProofOnly<[Asset]>) -> List<Exposure> {
   proved require is_history(years, assets)
-  claim every year in years {
-    every job in year.plan.deferred {
-      if job.urgency is :critical { result.any(exposure => exposure.covers(year, job)) }
-    }
-  }
-
-  claim every exposure in result { exposure.is_real(years) }
-  claim every exposure in result { exposure.ends_only_by_renewal(years) }
+  claim are_all_exposures(result, years)
 
   // An asset that's renewed and wears out again has a new job, with a later `due_since`.
   var by_job = Map<(Size, Int), Exposure>()

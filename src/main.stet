@@ -1,7 +1,8 @@
 import cli
 import io
 import system
-import ./forecast { TooCostly, forecast }
+import ./assets { Asset }
+import ./forecast { TooCostly, Year, forecast, is_history }
 import ./input
 import ./prices { Inflation }
 import ./report
@@ -29,16 +30,39 @@ fn load<T: Owned>(file: cli.File, parse: fn(Str) -> T fails Mistake) -> T {
   }
 }
 
+fn print_report(assets: [Asset], years: [Year]) {
+  proved require is_history(years, assets)
+  claim if succeeds {
+    io.printed()
+      == years.flat_map(year => report.year_section(assets, year).bytes)
+        + report.summary(assets, years).bytes
+  }
+
+  for done, year in years {
+    invariant every each in years[..done] { report.year_section(assets, each) returns _ }
+    invariant io.printed()
+      == years[..done].flat_map(each => report.year_section(assets, each).bytes)
+
+    io.write_stdout(report.year_section(assets, year))
+  }
+
+  io.write_stdout(report.summary(assets, years))
+}
+
 // The whole forecast is worked out first, so that bad input never leaves half a report.
 fn run(options: Options) {
+  claim if succeeds { print_report returned _ }
+  claim before print_report(assets, years) {
+    any forecast(inventory, _, inflation) returned planned {
+      assets == inventory and years == planned and inflation == options.inflation
+    }
+  }
+
   thresholds = load(options.types, input.read_thresholds)
   types = load(options.conditions, text => input.read_conditions(text, thresholds))
   assets = load(options.assets, text => input.read_assets(text, types))
   budgets = load(options.budgets, input.read_budgets)
-  years = forecast(assets, budgets, options.inflation)
-
-  for year in years { io.write_stdout(report.year_section(assets, year)) }
-  io.write_stdout(report.summary(assets, years))
+  print_report(assets, forecast(assets, budgets, options.inflation))
 }
 
 fn main() -> u8 {

@@ -2,7 +2,7 @@
 
 import unicode { Align, format_table }
 import ./assets { Asset, Urgency }
-import ./exposures { Exposure, exposures, unfunded_critical }
+import ./exposures { Exposure, are_all_exposures, exposures, unfunded_critical }
 import ./forecast { Year, is_history }
 import ./funding { Job, Plan }
 import ./money { Money }
@@ -29,19 +29,57 @@ fn job_row(assets: [Asset], job: Job, is_renewed: Bool) -> List<Text> {
   ]
 }
 
-fn job_table(assets: [Asset], plan: Plan) -> Text {
-  if plan.renewed.is_empty() and plan.deferred.is_empty() { return "Nothing is due.\n" }
+// Whether the row gives this status to the job's asset, with the job's cost.
+spec fn shows_job(row: [Text], label: Str, assets: [Asset], job: Job) -> Bool {
+  row.size == 7
+    and job.asset < assets.size
+    and row[0] == label
+    and row[1] == assets[job.asset].id
+    and row[5] == money_text(job.cost)
+}
+
+fn job_rows(assets: [Asset], plan: Plan) -> List<List<Text>> {
+  // Below the heading, there's a row for each job and no other.
+  claim result.size == 1 + plan.renewed.size + plan.deferred.size
+  claim every at, job in plan.renewed {
+    label = if job.urgency is :critical { "renewed (safety)" } else { "renewed" }
+    shows_job(result[1 + at], label, assets, job)
+  }
+
+  claim every at, job in plan.deferred {
+    label = if job.urgency is :critical { "UNFUNDED SAFETY" } else { "deferred" }
+    shows_job(result[1 + plan.renewed.size + at], label, assets, job)
+  }
 
   var rows: List<List<Text>> = [
     ["Status", "Asset", "Type", "Condition", "Due since", "Cost", "Name"],
   ]
   for job in plan.renewed { rows.push(job_row(assets, job, true)) }
   for job in plan.deferred { rows.push(job_row(assets, job, false)) }
-  format_table(rows, [:left, :left, :left, :right, :right, :right])
+  rows
+}
+
+fn job_table(assets: [Asset], plan: Plan) -> Text {
+  if plan.renewed.is_empty() and plan.deferred.is_empty() { return "Nothing is due.\n" }
+
+  format_table(job_rows(assets, plan), [:left, :left, :left, :right, :right, :right])
 }
 
 // One year's work, spending and backlog, ending in a blank line.
 pub fn year_section(assets: [Asset], year: Year) -> Text {
+  claim if year.plan.renewed.size + year.plan.deferred.size > 0 {
+    any format_table(rows, _) returned lines {
+      rows == job_rows(assets, year.plan) and result.starts_with("== {year.number} ==\n{lines}")
+    }
+  }
+
+  spec dangers = year.plan.deferred.count(job => job.urgency is :critical)
+  claim if dangers > 0 {
+    result.ends_with(
+      "WARNING: {dangers.with_noun("safety-critical asset")} unfunded in {year.number}.\n\n"
+    )
+  }
+
   plan = year.plan
   var text = "== {year.number} ==\n{job_table(assets, plan)}\n"
   text.add("Spent {money_text(plan.spent())} of {money_text(plan.budget)}")
@@ -70,13 +108,38 @@ fn summary_row(year: Year) -> List<Text> {
   ]
 }
 
-fn exposure_row(assets: [Asset], exposure: Exposure, final_year: Int) -> List<Text> {
+// Whether the row names the asset and its years, and gives an outcome that the plans bear out.
+spec fn shows_exposure(row: [Text], exposure: Exposure, assets: [Asset], years: [Year]) -> Bool {
+  Exposure { first_year, last_year, job } = exposure
+  row.size == 5
+    and job.asset < assets.size
+    and row[0] == assets[job.asset].id
+    and (row[2] == "{first_year}-{last_year}"
+      or (first_year == last_year and row[2] == "{first_year}"))
+    and any elapsed, year in years {
+      is_renewal = year.number == last_year + 1 and year.renews(job.asset)
+      is_left = elapsed == years.size - 1 and year.plan.deferred.has(job)
+      (is_renewal and row[3] == "renewed in {year.number}")
+        or (is_left and row[3] == "STILL UNFUNDED, needs {money_text(job.cost)}")
+    }
+}
+
+fn exposure_row(assets: [Asset], years: [Year], exposure: Exposure) -> List<Text> {
+  proved require is_history(years, assets)
+  proved require exposure.is_real(years) and exposure.ends_only_by_renewal(years)
+  claim shows_exposure(result, exposure, assets, years)
+
   Exposure { first_year, last_year, job } = exposure
   asset = assets[job.asset]
   span = if first_year == last_year { "{first_year}" } else { "{first_year}-{last_year}" }
 
-  // A critical job stays critical until it's funded, so only a renewal ends a run early.
-  outcome = if last_year < final_year {
+  spec last = last_year - years[0].number
+  prove if last + 1 < years.size {
+    years[last + 1].number == last_year + 1 and years[last + 1].renews(job.asset)
+  }
+
+  prove years[years.size - 1].number == years[0].number + years.size - 1
+  outcome = if last_year < years[years.size - 1].number {
     "renewed in {last_year + 1}"
   } else {
     "STILL UNFUNDED, needs {money_text(job.cost)}"
@@ -85,21 +148,47 @@ fn exposure_row(assets: [Asset], exposure: Exposure, final_year: Int) -> List<Te
   [asset.id, asset.kind.name, span, outcome, asset.name]
 }
 
+// Whether the rows, below their heading, are the exposures that were `found`.
+spec fn lists_dangers(
+  rows: [List<Text>],
+  found: [Exposure],
+  assets: [Asset],
+  years: [Year],
+) -> Bool {
+  rows.size == 1 + found.size
+    and every at, exposure in found { shows_exposure(rows[1 + at], exposure, assets, years) }
+}
+
 fn safety_section(assets: [Asset], years: [Year]) -> Text {
   proved require is_history(years, assets)
+  claim any exposures(_, _) returned found {
+    are_all_exposures(found, years)
+      and if found.is_empty() {
+        result == "No safety-critical work goes unfunded.\n"
+      } else {
+        any format_table(rows, _) returned lines {
+          lists_dangers(rows, found, assets, years) and result.ends_with(lines)
+        }
+      }
+  }
 
   found = exposures(years, proof_only(assets))
   if found.is_empty() { return "No safety-critical work goes unfunded.\n" }
 
-  final_year = years[years.size - 1].number
   var rows: List<List<Text>> = [["Asset", "Type", "Unfunded in", "Outcome", "Name"]]
-  for exposure in found { rows.push(exposure_row(assets, exposure, final_year)) }
+  for at, exposure in found {
+    invariant lists_dangers(rows, found[..at], assets, years)
+
+    rows.push(exposure_row(assets, years, exposure))
+  }
+
   "== WARNING: safety-critical work that goes unfunded ==\n{format_table(rows, [])}"
 }
 
 // A line for each year, and then every unfunded danger. Those come last, to stay on the screen.
 pub fn summary(assets: [Asset], years: [Year]) -> Text {
   proved require is_history(years, assets)
+  claim result.ends_with(safety_section(assets, years))
 
   var rows: List<List<Text>> = [
     ["Year", "Budget", "Spent", "Unspent", "Backlog", "Renewed", "Deferred", "Unfunded safety"],
