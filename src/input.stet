@@ -6,7 +6,7 @@ import ./assets {
 }
 import ./forecast { Budgets, CalendarYear }
 import ./money { Amount, Money }
-import ./sheet { Mistake, Row, each_row }
+import ./sheet { Mistake, Row, Sheet }
 
 // A row of the types file, which is half of an AssetType.
 pub type Thresholds { name: Text, due_at: Threshold, critical_at: Threshold? }
@@ -32,7 +32,9 @@ fn unknown_type(row: Row, name: Str) -> Mistake {
 
 pub fn read_thresholds(text: Str) -> Map<Text, Thresholds> {
   var types = Map<Text, Thresholds>()
-  each_row(text, ["type", "due_at", "critical_at"], row => {
+  var sheet = Sheet.open(text, ["type", "due_at", "critical_at"])
+  while sheet.next() {
+    row = sheet.row()
     name = row.filled_cell("type")
     if types.has(key(name)) { fail row.mistake("the type \"{name}\" is listed twice") }
 
@@ -51,7 +53,7 @@ pub fn read_thresholds(text: Str) -> Map<Text, Thresholds> {
     }
 
     types[key(name)] = Thresholds { name, due_at, critical_at }
-  })
+  }
 
   types
 }
@@ -68,7 +70,9 @@ fn read_band(row: Row) -> Band {
 // Completes each type with its rows of the conditions file.
 pub fn read_conditions(text: Str, types: Map<Text, Thresholds>) -> Map<Text, Frozen<AssetType>> {
   var bands_by_type = Map<Text, List<Band>>()
-  each_row(text, ["type", "up_to", "decline", "cost"], row => {
+  var sheet = Sheet.open(text, ["type", "up_to", "decline", "cost"])
+  while sheet.next() {
+    row = sheet.row()
     name = row.filled_cell("type")
     if not types.has(key(name)) { fail unknown_type(row, name) }
 
@@ -79,7 +83,7 @@ pub fn read_conditions(text: Str, types: Map<Text, Thresholds>) -> Map<Text, Fro
     }
 
     bands.push(band)
-  })
+  }
 
   var complete = Map<Text, Frozen<AssetType>>()
   for type_key, thresholds in types {
@@ -98,7 +102,9 @@ pub fn read_conditions(text: Str, types: Map<Text, Thresholds>) -> Map<Text, Fro
 // Returns the assets in order of id, so that sorting the spreadsheet can't change who wins a tie.
 pub fn read_assets(text: Str, types: Map<Text, Frozen<AssetType>>) -> List<Asset> {
   var assets = List<Asset>(), lines_by_id = Map<Text, Int>()
-  each_row(text, ["id", "type", "quantity", "condition"], row => {
+  var sheet = Sheet.open(text, ["id", "type", "quantity", "condition"])
+  while sheet.next() {
+    row = sheet.row()
     id = row.filled_cell("id")
     if lines_by_id.get(key(id)) is some(line) {
       fail row.mistake("the id \"{id}\" is already on line {line}")
@@ -111,7 +117,7 @@ pub fn read_assets(text: Str, types: Map<Text, Frozen<AssetType>>) -> List<Asset
     quantity = row.parsed("quantity", expected, cell => Quantity.of(try Measure.read(cell)))
     condition = read_condition(row, "condition")
     assets.push(Asset { id, name: row.cell("name"), kind, quantity, condition })
-  })
+  }
 
   assets.sort_by(asset => asset.id[..])
   assets
@@ -119,11 +125,13 @@ pub fn read_assets(text: Str, types: Map<Text, Frozen<AssetType>>) -> List<Asset
 
 pub fn read_budgets(text: Str) -> Budgets {
   var by_year = Map<CalendarYear, Money>()
-  each_row(text, ["year", "budget"], row => {
+  var sheet = Sheet.open(text, ["year", "budget"])
+  while sheet.next() {
+    row = sheet.row()
     year = row.parsed("year", "a year such as 2027", cell => CalendarYear.of(try cell.to_int()))
     if by_year.has(year) { fail row.mistake("{year} is listed twice") }
     by_year[year] = read_money(row, "budget")
-  })
+  }
 
   first_year = by_year.keys().min() else fail Mistake { line: none, message: "there are no years" }
   var amounts = List<Money>()

@@ -1,8 +1,10 @@
 fn sizes(text: Str) -> List<(Text, Int)> {
   var found = List<(Text, Int)>()
-  each_row(text, ["id", "size"], row => {
+  var sheet = Sheet.open(text, ["id", "size"])
+  while sheet.next() {
+    row = sheet.row()
     found.push((row.filled_cell("id"), row.parsed("size", "a number", cell => cell.to_int())))
-  })
+  }
 
   found
 }
