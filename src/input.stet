@@ -6,7 +6,7 @@ import ./assets {
 }
 import ./forecast { Budgets, CalendarYear }
 import ./money { Amount, Money }
-import ./sheet { Mistake, Row, Sheet }
+import ./sheet { Cells, Mistake, Row, Sheet, written }
 
 // A row of the types file, which is half of an AssetType.
 pub type Thresholds { name: Text, due_at: Threshold, critical_at: Threshold? }
@@ -99,11 +99,63 @@ pub fn read_conditions(text: Str, types: Map<Text, Thresholds>) -> Map<Text, Fro
   complete
 }
 
+// Whether the asset is just what this row of the inventory says.
+spec fn is_asset_in(
+  asset: Asset,
+  names: [Text],
+  cells: Cells,
+  types: Map<Text, Frozen<AssetType>>,
+) -> Bool {
+  asset.id == written(names, cells, "id")
+    and asset.name == written(names, cells, "name")
+    and key(written(names, cells, "type")) returns _
+    and types.get(key(written(names, cells, "type"))) == asset.kind
+    and Measure.read(written(names, cells, "quantity")) == asset.quantity
+    and Points.read(written(names, cells, "condition")) == asset.condition
+}
+
+// Whether there's one asset for each of the rows and no other, in order of id.
+spec fn is_inventory(
+  assets: [Asset],
+  names: [Text],
+  rows: [Cells],
+  types: Map<Text, Frozen<AssetType>>,
+) -> Bool {
+  assets.size == rows.size
+    and every cells in rows {
+      any asset in assets { is_asset_in(asset, names, cells, types) }
+    }
+    and every asset in assets {
+      any cells in rows { is_asset_in(asset, names, cells, types) }
+    }
+    and every later in 0..assets.size {
+      every earlier in 0..later { assets[earlier].id < assets[later].id }
+    }
+}
+
+const asset_columns: [Str] = ["id", "type", "quantity", "condition"]
+
 // Returns the assets in order of id, so that sorting the spreadsheet can't change who wins a tie.
 pub fn read_assets(text: Str, types: Map<Text, Frozen<AssetType>>) -> List<Asset> {
+  claim if succeeds {
+    opened = Sheet.open(text, asset_columns)
+    is_inventory(result, opened.names, opened.rows_left(), types)
+  }
+
   var assets = List<Asset>(), lines_by_id = Map<Text, Int>()
-  var sheet = Sheet.open(text, ["id", "type", "quantity", "condition"])
+  var sheet = Sheet.open(text, asset_columns)
+  spec names = sheet.names
+  spec rows = sheet.rows_left()
   while sheet.next() {
+    invariant sheet.names == names
+      and assets.size <= rows.size
+      and sheet.rows_left() == rows[assets.size..]
+    invariant every at, asset in assets { is_asset_in(asset, names, rows[at], types) }
+    invariant every asset in assets { key(asset.id) returns _ and lines_by_id.has(key(asset.id)) }
+    invariant every later in 0..assets.size {
+      every earlier in 0..later { assets[earlier].id != assets[later].id }
+    }
+
     row = sheet.row()
     id = row.filled_cell("id")
     if lines_by_id.get(key(id)) is some(line) {
@@ -121,6 +173,25 @@ pub fn read_assets(text: Str, types: Map<Text, Frozen<AssetType>>) -> List<Asset
 
   assets.sort_by(asset => asset.id[..])
   assets
+}
+
+// Shuffling the inventory's rows gives the very same assets, and so the same forecast.
+pub proof fn row_order_is_ignored(
+  assets: [Asset],
+  others: [Asset],
+  names: [Text],
+  rows: [Cells],
+  shuffled: [Cells],
+  types: Map<Text, Frozen<AssetType>>,
+) {
+  require is_permutation(shuffled, rows)
+  require is_inventory(assets, names, rows, types) and is_inventory(others, names, shuffled, types)
+  claim assets == others
+
+  prove every asset in assets { others.has(asset) }
+  prove every other in others { assets.has(other) }
+
+  same_members_sorted(assets, others, (a, b) => a.id < b.id)
 }
 
 pub fn read_budgets(text: Str) -> Budgets {
