@@ -30,10 +30,48 @@ fn unknown_type(row: Row, name: Str) -> Mistake {
   row.mistake("the type \"{name}\" isn't in the types file")
 }
 
+// Whether the row's type has this key.
+spec fn has_type(names: [Text], cells: Cells, type_key: Str) -> Bool {
+  name = written(names, cells, "type")
+  key(name) returns _ and key(name) == type_key
+}
+
+// Whether the thresholds are just what this row of the types file says.
+spec fn are_thresholds_in(thresholds: Thresholds, names: [Text], cells: Cells) -> Bool {
+  critical_at = written(names, cells, "critical_at")
+  thresholds.name == written(names, cells, "type")
+    and Points.read(written(names, cells, "due_at")) == thresholds.due_at
+    and match thresholds.critical_at {
+      some(limit) => Points.read(critical_at) == limit
+      none => key(critical_at) returns _ and key(critical_at) == "never"
+    }
+}
+
+// Whether there's one entry for each of the rows, and no other.
+spec fn are_types_in(types: Map<Text, Thresholds>, names: [Text], rows: [Cells]) -> Bool {
+  types.size == rows.size and every at, entry in types.entry_list() {
+    has_type(names, rows[at], entry.key) and are_thresholds_in(entry.value, names, rows[at])
+  }
+}
+
+const type_columns: [Str] = ["type", "due_at", "critical_at"]
+
 pub fn read_thresholds(text: Str) -> Map<Text, Thresholds> {
+  claim if succeeds {
+    opened = Sheet.open(text, type_columns)
+    are_types_in(result, opened.names, opened.rows_left())
+  }
+
   var types = Map<Text, Thresholds>()
-  var sheet = Sheet.open(text, ["type", "due_at", "critical_at"])
+  var sheet = Sheet.open(text, type_columns)
+  spec names = sheet.names
+  spec rows = sheet.rows_left()
   while sheet.next() {
+    invariant sheet.names == names
+      and types.size <= rows.size
+      and sheet.rows_left() == rows[types.size..]
+    invariant are_types_in(types, names, rows[..types.size])
+
     row = sheet.row()
     name = row.filled_cell("type")
     if types.has(key(name)) { fail row.mistake("the type \"{name}\" is listed twice") }
@@ -67,11 +105,55 @@ fn read_band(row: Row) -> Band {
   }
 }
 
+// Whether the band is just what this row of the conditions file says.
+spec fn is_band_in(band: Band, names: [Text], cells: Cells) -> Bool {
+  Points.read(written(names, cells, "up_to")) == band.up_to
+    and Points.read(written(names, cells, "decline")) == band.decline
+    and Amount.read(written(names, cells, "cost")) == band.unit_cost
+}
+
+// Whether there's one band for each of this type's rows, and no other.
+spec fn are_bands_in(bands: [Band], type_key: Str, names: [Text], rows: [Cells]) -> Bool {
+  own_rows = rows.filter(cells => has_type(names, cells, type_key))
+  bands.size == own_rows.size and every at, band in bands { is_band_in(band, names, own_rows[at]) }
+}
+
+spec fn is_type_in(
+  kind: AssetType,
+  thresholds: Thresholds,
+  type_key: Str,
+  names: [Text],
+  rows: [Cells],
+) -> Bool {
+  kind.name == thresholds.name
+    and kind.due_at == thresholds.due_at
+    and kind.critical_at == thresholds.critical_at
+    and are_bands_in(kind.bands, type_key, names, rows)
+}
+
+const condition_columns: [Str] = ["type", "up_to", "decline", "cost"]
+
 // Completes each type with its rows of the conditions file.
 pub fn read_conditions(text: Str, types: Map<Text, Thresholds>) -> Map<Text, Frozen<AssetType>> {
+  claim if succeeds {
+    opened = Sheet.open(text, condition_columns)
+    every type_key: Text { result.has(type_key) == types.has(type_key) }
+      and every type_key, kind in result {
+        is_type_in(kind, types[type_key], type_key, opened.names, opened.rows_left())
+      }
+  }
+
   var bands_by_type = Map<Text, List<Band>>()
-  var sheet = Sheet.open(text, ["type", "up_to", "decline", "cost"])
+  var sheet = Sheet.open(text, condition_columns)
+  spec names = sheet.names
+  spec rows = sheet.rows_left()
+  spec var done = 0
   while sheet.next() {
+    invariant sheet.names == names and 0 <= done <= rows.size and sheet.rows_left() == rows[done..]
+    invariant every type_key: Text {
+      are_bands_in(bands_by_type.get(type_key) else [], type_key, names, rows[..done])
+    }
+
     row = sheet.row()
     name = row.filled_cell("type")
     if not types.has(key(name)) { fail unknown_type(row, name) }
@@ -83,10 +165,20 @@ pub fn read_conditions(text: Str, types: Map<Text, Thresholds>) -> Map<Text, Fro
     }
 
     bands.push(band)
+    spec done += 1
   }
 
   var complete = Map<Text, Frozen<AssetType>>()
   for type_key, thresholds in types {
+    invariant every each: Text {
+      complete.has(each) == (types.has(each) and not _rest.has(each))
+    }
+
+    invariant every each, kind in complete { is_type_in(kind, types[each], each, names, rows) }
+    invariant every each: Text {
+      complete.has(each) or are_bands_in(bands_by_type.get(each) else [], each, names, rows)
+    }
+
     Thresholds { name, due_at, critical_at } = thresholds
     bands = bands_by_type.swap_remove(type_key) else []
     if not bands.any(band => band.up_to == new_condition) {
@@ -194,10 +286,37 @@ pub proof fn row_order_is_ignored(
   same_members_sorted(assets, others, (a, b) => a.id < b.id)
 }
 
+// Whether this row of the budgets file gives this amount for this year.
+spec fn is_budget_in(year: Int, amount: Money, names: [Text], cells: Cells) -> Bool {
+  written(names, cells, "year").to_int() == year
+    and Amount.read(written(names, cells, "budget")) == amount
+}
+
+const budget_columns: [Str] = ["year", "budget"]
+
 pub fn read_budgets(text: Str) -> Budgets {
+  // Each year has its own row's amount, and there are no rows left over.
+  claim if succeeds {
+    opened = Sheet.open(text, budget_columns)
+    result.amounts.size == opened.rows_left().size and every elapsed, amount in result.amounts {
+      any cells in opened.rows_left() {
+        is_budget_in(result.first_year + elapsed, amount, opened.names, cells)
+      }
+    }
+  }
+
   var by_year = Map<CalendarYear, Money>()
-  var sheet = Sheet.open(text, ["year", "budget"])
+  var sheet = Sheet.open(text, budget_columns)
+  spec names = sheet.names
+  spec rows = sheet.rows_left()
   while sheet.next() {
+    invariant sheet.names == names
+      and by_year.size <= rows.size
+      and sheet.rows_left() == rows[by_year.size..]
+    invariant every year, amount in by_year {
+      any cells in rows { is_budget_in(year, amount, names, cells) }
+    }
+
     row = sheet.row()
     year = row.parsed("year", "a year such as 2027", cell => CalendarYear.of(try cell.to_int()))
     if by_year.has(year) { fail row.mistake("{year} is listed twice") }
@@ -207,6 +326,11 @@ pub fn read_budgets(text: Str) -> Budgets {
   first_year = by_year.keys().min() else fail Mistake { line: none, message: "there are no years" }
   var amounts = List<Money>()
   for year in first_year..first_year + by_year.size {
+    invariant amounts.size == year - first_year
+    invariant every elapsed, amount in amounts {
+      any cells in rows { is_budget_in(first_year + elapsed, amount, names, cells) }
+    }
+
     amount = by_year.get(year) else fail Mistake {
       line: none,
       message: "{year} is missing (give 0 for a year with no money)",
