@@ -52,6 +52,11 @@ fn print_report(assets: [Asset], years: [Year]) {
 // The whole forecast is worked out first, so that bad input never leaves half a report.
 fn run(options: Options) {
   claim if succeeds { print_report returned _ }
+  claim before forecast(assets, budgets, _) {
+    any input.read_assets(_, _) returned inventory { assets == inventory }
+      and any input.read_budgets(_) returned given { budgets == given }
+  }
+
   claim before print_report(assets, years) {
     any forecast(inventory, _, inflation) returned planned {
       assets == inventory and years == planned and inflation == options.inflation
