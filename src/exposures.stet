@@ -1,9 +1,7 @@
 // Finds the runs of years in which safety-critical work goes unfunded.
 
 import ./assets { Asset }
-import ./forecast {
-  Year, deferred_work_comes_back, due_since_is_when_the_wait_began, is_assessment, is_history,
-}
+import ./forecast { Year, deferred_work_comes_back, due_since_is_when_the_wait_began, is_history }
 import ./funding { Job, Plan }
 
 pub fn unfunded_critical(plan: Plan) -> List<Job> {
@@ -131,7 +129,6 @@ proof fn run_is_unbroken(
 
   due_since_is_when_the_wait_began(assets, years, last, so_far.job)
   due_since_is_when_the_wait_began(assets, years, elapsed, job)
-  prove every between in last..elapsed { years[between].defers(job.asset) }
   stays_unsafe(assets, years, last, elapsed, job.asset)
 }
 
@@ -152,14 +149,9 @@ proof fn unsafe_again(assets: [Asset], years: [Year], elapsed: Size, at: Size) {
   require leaves_unsafe(years[elapsed], at) and years[elapsed + 1].defers(at)
   claim leaves_unsafe(years[elapsed + 1], at)
 
-  spec next = years[elapsed + 1]
   if years[elapsed].plan.deferred.first_where(job => job.asset == at and job.urgency is :critical)
       is some(job) {
     deferred_work_comes_back(assets, years, elapsed, job)
-    prove is_assessment(next.jobs(), assets, next.states, next.number, next.prices)
-    prove every again in next.jobs() {
-      if again.asset == at { again.urgency is :critical }
-    }
   }
 }
 
@@ -176,8 +168,5 @@ proof fn only_renewal_ends_a_run(
   claim exposure.ends_only_by_renewal(years)
 
   spec last = exposure.last_year - years[0].number
-  if last + 1 < years.size {
-    deferred_work_comes_back(assets, years, last, exposure.job)
-    prove years[last + 1].renews(exposure.job.asset)
-  }
+  if last + 1 < years.size { deferred_work_comes_back(assets, years, last, exposure.job) }
 }

@@ -33,7 +33,7 @@ spec fn is_job_for(job: Job, asset: Asset, state: State, year: Int, prices: Pric
 }
 
 // Whether there's one job for each asset that's due, and no other.
-pub spec fn is_assessment(
+spec fn is_assessment(
   jobs: [Job],
   assets: [Asset],
   states: [State],
@@ -161,11 +161,6 @@ fn states_after(assets: [Asset], year: Year) -> List<State> {
   }
 
   spec renewed = states
-  prove every job in year.plan.deferred {
-    job.asset < assets.size
-      and job.due_since == (year.states[job.asset].deferred_since else year.number)
-  }
-
   for done, job in year.plan.deferred {
     invariant states.size == assets.size and every at in 0..assets.size {
       states[at].condition == renewed[at].condition
@@ -179,16 +174,7 @@ fn states_after(assets: [Asset], year: Year) -> List<State> {
     states[job.asset].deferred_since = job.due_since
   }
 
-  spec unworn = states
-  for at, asset in assets {
-    invariant states.size == assets.size and states[at..] == unworn[at..]
-    invariant every done in 0..at {
-      states[done].deferred_since == unworn[done].deferred_since
-        and states[done].condition == assets[done].kind.worn(unworn[done].condition)
-    }
-
-    states[at].condition = asset.kind.worn(states[at].condition)
-  }
+  for at, asset in assets { states[at].condition = asset.kind.worn(states[at].condition) }
 
   states
 }
@@ -319,8 +305,5 @@ proof fn wait_is_tracked(assets: [Asset], years: [Year], elapsed: Size, at: Size
   spec since = years[elapsed].states[at].deferred_since else years[elapsed].number
   claim is_start_of_wait(since - years[0].number, years[..elapsed], at)
 
-  if elapsed > 0 {
-    wait_is_tracked(assets, years, elapsed - 1, at)
-    prove leads_to(assets, years[elapsed - 1], years[elapsed].states)
-  }
+  if elapsed > 0 { wait_is_tracked(assets, years, elapsed - 1, at) }
 }

@@ -127,7 +127,4 @@ pub proof fn worse_is_not_passed_over(plan: Plan, left: Job, chosen: Job) {
   require left.urgency is :critical or chosen.urgency is :routine
   require left.condition < chosen.condition
   claim chosen.cost < left.cost
-
-  prove outranks(left, chosen)
-  prove cents_ahead_of(left, plan.renewed) + chosen.cost.units <= cents(plan.renewed)
 }

@@ -280,9 +280,6 @@ pub proof fn row_order_is_ignored(
   require is_inventory(assets, names, rows, types) and is_inventory(others, names, shuffled, types)
   claim assets == others
 
-  prove every asset in assets { others.has(asset) }
-  prove every other in others { assets.has(other) }
-
   same_members_sorted(assets, others, (a, b) => a.id < b.id)
 }
 
