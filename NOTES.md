@@ -16,6 +16,7 @@
 5. Deferred work comes back the next year more worn, at that year's price, and reassessed for safety.
 6. A renewed asset is as good as new, and nothing else ever improves.
 7. Nothing is deferred that the year's unspent money could have paid for.
+8. Every row of the inventory is forecast as it's written, or else the file is refused.
 
 ## Other rules that a user would notice
 - A decline of 0 is refused, since deferred work has to get worse. So is a threshold of 100, since a
@@ -25,7 +26,10 @@
 - A blank `critical_at` or `quantity` is refused, since a default could hide a danger or a cost.
 - Column names, type names and ids are matched without regard to case or the spaces around them. A
   repeated id, type, year or `up_to` is refused, as is a type that isn't in the types file.
-- Blank rows are skipped. An inventory may be empty, but there has to be a budget year.
+- Blank rows are skipped, even above the header. A row is blank if it has only spaces and commas, or
+  quoted cells of spaces. Any other row has to have as many cells as the header.
+- A repeated column name is refused, even if that column isn't used. A quoted cell may span lines.
+- An inventory may be empty, but there has to be a budget year.
 - Years run from 1 to 9999. Inflation may be negative, but has to be above -100%.
 - The order of the rows in a file never changes the forecast. Ids break ties as text, so A10 comes
   before A2.

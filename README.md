@@ -50,22 +50,59 @@ from 100 (new) down to 0. Numbers have up to two decimal places, and no currency
 The backlog is what all the year's unfunded work would cost in that year, safety-critical or not.
 
 ## What's proved
-For every forecast that's worked out:
+**Reading.** For files that are accepted:
+- Each row of the inventory that isn't blank becomes exactly one asset, with that row's id, name,
+  type, quantity and condition. There are no other assets, and no two have the same id.
+- Reordering the inventory's rows gives the very same assets, in order of id.
+- Each type has the thresholds in its row and just its own rows of conditions, and each year has the
+  budget in its row.
+- The forecast is made from those assets and budgets, at the inflation that was given.
+
+These proofs start from a file's text. What counts as a row, a cell, a number or the same name is
+left to Stet's libraries. So a pair of stray quotes that makes two lines into one valid row isn't
+noticed.
+
+**The forecast.**
+- It always ends, and it's refused only if, in the year that's named, renewing every asset at its
+  dearest would cost more than about 92 quadrillion. It can't crash, short of running out of memory
+  or stack.
 - No year spends more than its budget.
+- Jobs are ranked as in step 2, and each is funded if and only if it fits when its turn comes. So
+  nothing is deferred that the year's unspent money could pay for, and an asset is never passed over
+  for one that's no more of a danger, in better condition and no cheaper.
 - A safety-critical job goes unfunded only if the budget, less the safety-critical work that was
   funded, can't cover it. So routine work never takes money that could have paid for it.
-- Nothing is deferred that the year's unspent money could pay for.
 - Each year, every asset that's due is either renewed or deferred, exactly once, and no other is.
   Whether it's safety-critical follows from that year's condition, and its price is as in step 1.
   The backlog is the sum of the deferred prices.
+- Each year an asset loses just the decline that its table gives for its condition, and stops at 0.
+  A renewed asset wears on from new, and no other asset ever improves.
 - Deferred work is back the next year, in a worse condition unless it's already at 0, and still
   safety-critical if it was before.
-- A renewed asset wears on from new, and no other asset ever improves.
+- "Due since" is the year in which a job's unbroken wait began.
+
+**The report.** If it's written in full:
+- It has each year's section in order, and then the summary, which ends with the closing list.
+- A year's table has one row for each job, with its asset's id and its cost. The row says UNFUNDED
+  SAFETY if and only if the job is safety-critical and deferred, and the year then ends with a
+  warning that counts those rows.
+- The closing list covers every year in which an asset is safety-critical and unfunded, and no other.
+  "Renewed in 2030" means that 2030's plan renews that asset. "STILL UNFUNDED" means that it's in the
+  last year's backlog, at the cost that's shown.
+
+These proofs follow a table's cells into the library call that lines them up, and its text from
+there to standard output. They don't look inside that call, or at how an amount is spelled.
 
 ## What's only tested
-- The ranking of equally urgent jobs, the "due since" year, and the size of each year's decline.
-  Whole forecasts are compared with a separate plain model, on generated parks.
-- Reading the files and printing the report, including that each unfunded safety-critical asset is
-  named in its year and at the end.
-- That a forecast is refused only for a price or a backlog of more than about 92 quadrillion.
-- Size: 50,000 assets over 30 years take about two seconds.
+- That good files are accepted, and that bad ones are refused with the right message and line.
+- That the order of the rows in the other three files makes no difference, nor the order of the
+  columns, and that main hands each file to the right reader. Generated parks are written to untidy,
+  shuffled files, and run through the command.
+- The rest of the report: its layout, the types, names, conditions and "due since" years as they're
+  printed, each year's line of totals and the summary table. Also that the closing list gives each
+  danger only once, and the exit codes.
+- That a forecast isn't refused for a vast price that never comes up.
+- That reading the files and printing the report never crash.
+- Size: 50,000 assets over 30 years take under two seconds.
+
+Whole forecasts are also compared with a separate plain model, on generated parks.
