@@ -79,6 +79,22 @@ test "a bad file is named, and no report is printed" with scenarios {
   })
 }
 
+test "a pair of ditto marks can't hide a dangerous asset" with scenarios {
+  inventory = """
+    id,type,quantity,condition,notes
+    P1,path,10,90,by the lake
+    P2,path,10,90,"
+    P3,path,10,5,"
+    """
+  with_tool(() => {
+    write_file("assets.csv", inventory)
+    expect run_command("{files} --inflation 2") == refusal(
+      "assets.csv, line 3: a quote joins this line to one that looks like another row"
+        + " (remove the quote, or the line breaks in its cell)"
+    )
+  })
+}
+
 test "costs that outgrow the largest amount are refused" with scenarios {
   with_tool(() => {
     write_file("wear.csv", "type,up_to,decline,cost\npath,100,10,9000000000000000\n")
