@@ -60,3 +60,67 @@ test "a mistake gives its line" {
   expect sizes("id,size\n\"x,1\n") fails Mistake { line: 2, message: "a quote isn't closed" }
   expect sizes("id,size,ID\n") fails Mistake { line: 1, .. }
 }
+
+type Width = Int where 2 <= it <= 6
+type Height = Int where 1 <= it <= 6
+type Place = Int where 0 <= it < 60
+
+// The ways in which a person types a quote that isn't meant as CSV.
+type Slip = ditto | left_open | inches
+
+fn Slip.typed_in(self, cell: Str) -> Text {
+  match self {
+    :ditto => "\""
+    :left_open => "\"{cell}"
+    :inches => "{cell}\""
+  }
+}
+
+// A header, and `height` rows below it.
+fn grid(width: Width, height: Height) -> List<List<Text>> {
+  List.filled_by(1 + height, row => List.filled_by(width, column => "r{row}c{column}"))
+}
+
+fn as_csv(rows: [List<Text>], ending: Str) -> Text {
+  rows.map(cells => cells.join(",") + ending).join("")
+}
+
+fn rows_read(text: Str) -> List<List<Text>> {
+  var rows = List<List<Text>>()
+  var sheet = Sheet.open(text, [])
+  while sheet.next() { rows.push(copy sheet.row().cells) }
+  rows
+}
+
+test "stray quotes never lose a row, unless the file is refused" (
+  width: Width,
+  height: Height,
+  slips: List<(Place, Place, Slip)>,
+) {
+  // The slips are added one by one, since a file with many is nearly always refused.
+  ending = each("\n", "\r\n")
+  tidy = grid(width, height)
+  var rows = copy tidy
+  for (row, column, slip) in slips {
+    (down, across) = (1 + row % height, column % width)
+    rows[down][across] = slip.typed_in(tidy[down][across])
+    found = rows_read(as_csv(rows, ending)) catch _ { continue }
+    expect found.size == height
+  }
+}
+
+test "a spreadsheet's cell may span lines, in any row or column" (
+  width: Width,
+  height: Height,
+  row: Place,
+  column: Place,
+) {
+  // Each note has fewer commas than a row does, so none of it could be a row that was swallowed.
+  commas = ", and".repeat(width - 2)
+  note = each("a{commas}\nb", "a\r\nb{commas}", "a\n\nb{commas}\nc\n")
+  var rows = grid(width, height)
+  var quoted = copy rows
+  rows[row % rows.size][column % width] = note
+  quoted[row % rows.size][column % width] = "\"{note}\""
+  expect rows_read(as_csv(quoted, "\r\n")) == rows[1..]
+}
