@@ -28,7 +28,9 @@
   repeated id, type, year or `up_to` is refused, as is a type that isn't in the types file.
 - Blank rows are skipped, even above the header. A row is blank if it has only spaces and commas, or
   quoted cells of spaces. Any other row has to have as many cells as the header.
-- A repeated column name is refused, even if that column isn't used. A quoted cell may span lines.
+- A repeated column name is refused, even if that column isn't used.
+- A quoted cell may span lines, but its row is refused if two of those lines each have enough commas
+  to be a row. Stray quotes, such as a pair of ditto marks, would otherwise hide a row in the cell.
 - An inventory may be empty, but there has to be a budget year.
 - Years run from 1 to 9999. Inflation may be negative, but has to be above -100%.
 - The order of the rows in a file never changes the forecast. Ids break ties as text, so A10 comes

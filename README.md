@@ -59,8 +59,7 @@ The backlog is what all the year's unfunded work would cost in that year, safety
 - The forecast is made from those assets and budgets, at the inflation that was given.
 
 These proofs start from a file's text. What counts as a row, a cell, a number or the same name is
-left to Stet's libraries. So a pair of stray quotes that makes two lines into one valid row isn't
-noticed.
+left to Stet's libraries.
 
 **The forecast.**
 - It always ends, and it's refused only if, in the year that's named, renewing every asset at its
@@ -95,6 +94,8 @@ there to standard output. They don't look inside that call, or at how an amount 
 
 ## What's only tested
 - That good files are accepted, and that bad ones are refused with the right message and line.
+- That stray quotes, such as ditto marks, are refused and can't join two rows into one. A pair can
+  still pass if it joins a line that also has too few cells, or joins the header to the last line.
 - That the order of the rows in the other three files makes no difference, nor the order of the
   columns, and that main hands each file to the right reader. Generated parks are written to untidy,
   shuffled files, and run through the command.

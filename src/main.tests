@@ -140,6 +140,13 @@ fn SampleType.real(self, name: Str) -> AssetType {
   AssetType { name, due_at, critical_at: critical_at.map(limit => min(limit, due_at)), bands }
 }
 
+// With the comma in its row's note, a name that spans lines can look like several rows if it has
+// four of its own. That's refused, so such a name is put on one line.
+fn SampleAsset.good_name(self) -> Text {
+  name = unicode.trim(@name)
+  if name.count(",") >= 4 { name.replace("\n", " ") } else { name }
+}
+
 fn in_any_case(text: Str, edit rng: random.Rng) -> Text {
   if rng.below(2) == 0 { text.upper_ascii() } else { text }
 }
@@ -218,7 +225,7 @@ test "a good park is accepted, and its report doesn't depend on how its files ar
   for sample in sample_assets + sample_assets {
     assets.push(Asset {
       id: "A{assets.size}",
-      name: unicode.trim(sample.name),
+      name: sample.good_name(),
       kind: Frozen.of(kinds[sample.kind]),
       quantity: Measure.units(sample.quantity),
       condition: sample.condition,

@@ -41,6 +41,12 @@ fn csv_mistake(line: Int, kind: csv.ErrorKind) -> Mistake {
   Mistake { line, message: "{kind.message()}" }
 }
 
+// Whether two of the row's lines each have enough commas to be a row by themselves. That's what a
+// pair of stray quotes leaves, such as ditto marks, since CSV reads all between them as one cell.
+fn looks_like_several_rows(cells: [Text]) -> Bool {
+  cells.join(",").lines().count(line => line.count(",") >= cells.size - 1) >= 2
+}
+
 // Moves to the next row that isn't blank, or returns false if there's none.
 fn next_filled(edit reader: csv.Reader) -> Bool {
   proved require reader.separator_byte() == ',' and not reader.is_exact()
@@ -64,7 +70,16 @@ fn next_filled(edit reader: csv.Reader) -> Bool {
     prove csv.table_of(before, ',')
       == [bytes_of(reader.row)] + csv.table_of(reader.remaining(), ',')
     prove every cell in reader.row { trimmed(cell.bytes) == unicode.trim(cell) }
-    if reader.row.any(cell => not unicode.trim(cell).is_empty()) { return true }
+    if reader.row.all(cell => unicode.trim(cell).is_empty()) { continue }
+    if looks_like_several_rows(reader.row) {
+      fail Mistake {
+        line: reader.line,
+        message: "a quote joins this line to one that looks like another row"
+          + " (remove the quote, or the line breaks in its cell)",
+      }
+    }
+
+    return true
   }
 }
 

@@ -61,6 +61,21 @@ test "a mistake gives its line" {
   expect sizes("id,size,ID\n") fails Mistake { line: 1, .. }
 }
 
+test "a stray quote in the header can't swallow a row" {
+  expect sizes("id,size,\"note\nx,1,\"\ny,2,\n") fails Mistake { line: 1, .. }
+}
+
+test "a cell that spans lines is refused only if two of them could each be a row" {
+  expect sizes("id,size,note\nx,1,\"a, b, c, d\ne, f\ng, h\"") == [("x", 1)]
+  expect sizes("id,size,note\nx,1,\"a\nb, c, d\"") fails Mistake { line: 2, .. }
+
+  // Commas count wherever they are, even in another quoted cell.
+  expect sizes("id,size,note,name,a,b\nx,1,\"a note, perhaps\",\",\n,,,\",,") fails Mistake {
+    line: 2,
+    ..,
+  }
+}
+
 type Width = Int where 2 <= it <= 6
 type Height = Int where 1 <= it <= 6
 type Place = Int where 0 <= it < 60
@@ -92,20 +107,19 @@ fn rows_read(text: Str) -> List<List<Text>> {
   rows
 }
 
-test "stray quotes never lose a row, unless the file is refused" (
+test "a file with stray quotes is refused, so that they can't lose a row" (
   width: Width,
   height: Height,
   slips: List<(Place, Place, Slip)>,
 ) {
-  // The slips are added one by one, since a file with many is nearly always refused.
+  // The slips are added one by one, since it's a pair that can pass for valid CSV.
   ending = each("\n", "\r\n")
   tidy = grid(width, height)
   var rows = copy tidy
   for (row, column, slip) in slips {
     (down, across) = (1 + row % height, column % width)
     rows[down][across] = slip.typed_in(tidy[down][across])
-    found = rows_read(as_csv(rows, ending)) catch _ { continue }
-    expect found.size == height
+    expect rows_read(as_csv(rows, ending)) fails Mistake { .. }
   }
 }
 
