@@ -113,6 +113,21 @@ test "a bad command line exits with 2" with scenarios {
   })
 }
 
+test "a repeated option, such as a second inventory, doesn't replace the first" with scenarios {
+  (option, value) = each(
+    ("--assets", "benches.csv"),
+    ("--budgets", "budgets.csv"),
+    ("--types", "types.csv"),
+    ("--conditions", "wear.csv"),
+    ("--inflation", "3"),
+  )
+  with_tool(() => {
+    write_file("benches.csv", "id,type,quantity,condition\n")
+    expect run_command("{files} --inflation 30 {option} {value}")
+      == CommandResult { exit_code: 2, stderr: "renewals: {option} was given twice (see --help)\n" }
+  })
+}
+
 // A good park, with sizes that a real one could have, in hundredths.
 type Cents = Int where 0 <= it <= 1_000_000_000
 type Hundredths = Int where 1 <= it <= 1_000_000
