@@ -31,6 +31,7 @@
 - A repeated column name is refused, even if that column isn't used.
 - A quoted cell may span lines, but its row is refused if two of those lines each have enough commas
   to be a row. Stray quotes, such as a pair of ditto marks, would otherwise hide a row in the cell.
+- An option that's given twice is refused, so that a second `--assets` can't replace the first.
 - An inventory may be empty, but there has to be a budget year.
 - Years run from 1 to 9999. Inflation may be negative, but has to be above -100%.
 - The order of the rows in a file never changes the forecast. Ids break ties as text, so A10 comes

@@ -71,7 +71,7 @@ fn run(options: Options) {
 }
 
 fn main() -> u8 {
-  options = cli.read<Options>("renewals") catch e { return cli.report(e) }
+  options = cli.read<Options>("renewals", reject_repeats: true) catch e { return cli.report(e) }
   run(options) catch e {
     return match e {
       BadFile(bad) => io.report(1, "renewals: {system.unquoted_line(bad.message)}")
