@@ -1,7 +1,7 @@
 // What work costs in a given year.
 
 import big { Integer, is_rounded_quotient, power }
-import ./assets { Quantity }
+import ./assets { Measure, Quantity }
 import ./money { Amount, Money, is_too_much }
 
 pub type Percent = Decimal(4)
@@ -15,10 +15,12 @@ const quantity_units = 100       // a quantity of 1, in a Quantity's units
 pub type PriceIndex { numerator: Integer, denominator: Integer }
   claim @numerator.value() > 0 and @denominator.value() > 0
 
-// Whether this is (1 + inflation) to the power `years`.
+// Whether this is (1 + inflation) to the power `years`. The spec functions take their scales from
+// the types, so that they also check the constants above.
 pub spec fn PriceIndex.is_after(self, years: Int, inflation: Inflation) -> Bool {
-  @numerator.value() == power(percent_units + inflation.units, years)
-    and @denominator.value() == power(percent_units, years)
+  whole = Percent(100).units
+  @numerator.value() == power(whole + inflation.units, years)
+    and @denominator.value() == power(whole, years)
 }
 
 pub fn PriceIndex.after(years: Size, inflation: Inflation) -> PriceIndex {
@@ -33,7 +35,7 @@ pub spec fn PriceIndex.is_price(self, price: Money, unit_cost: Money, quantity: 
   is_rounded_quotient(
     price.units,
     @numerator.value() * unit_cost.units * quantity.units,
-    @denominator.value() * quantity_units,
+    @denominator.value() * Measure(1).units,
     :half_up,
   )
 }
@@ -42,7 +44,7 @@ pub spec fn PriceIndex.is_price(self, price: Money, unit_cost: Money, quantity: 
 pub spec fn PriceIndex.cents(self, unit_cost: Money, quantity: Quantity) -> Int {
   claim result >= 0
 
-  divisor = @denominator.value() * quantity_units
+  divisor = @denominator.value() * Measure(1).units
   (2 * @numerator.value() * unit_cost.units * quantity.units + divisor) / (2 * divisor)
 }
 
