@@ -52,7 +52,8 @@ The backlog is what all the year's unfunded work would cost in that year, safety
 ## What's proved
 **Reading.** For files that are accepted:
 - Each row of the inventory that isn't blank becomes exactly one asset, with that row's id, name,
-  type, quantity and condition. There are no other assets, and no two have the same id.
+  type, quantity and condition. There are no other assets, and no two have the same id, even in
+  a different case.
 - Reordering the inventory's rows gives the very same assets, in order of id.
 - Each type has the thresholds in its row and just its own rows of conditions, and each year has the
   budget in its row.

@@ -1,6 +1,7 @@
-// Turns the text of the planner's four files into assets and budgets.
+// Turns the text of the planner's four files into assets and budgets. Names and ids are compared by
+// their `name_key`, so that "Bench" is the same as "bench".
 
-import unicode
+import unicode { name_key }
 import ./assets {
   Asset, AssetType, Band, Condition, Decline, Measure, Points, Quantity, Threshold, new_condition,
 }
@@ -10,9 +11,6 @@ import ./sheet { Cells, Mistake, Row, Sheet, written }
 
 // A row of the types file, which is half of an AssetType.
 pub type Thresholds { name: Text, due_at: Threshold, critical_at: Threshold? }
-
-// Names and ids are compared by this key, so that "Bench" is the same as "bench".
-fn key(name: Str) -> Text { unicode.name_key(name) }
 
 fn read_condition(row: Row, column: Str) -> Condition {
   expected = "a number from 0 to 100, with at most 2 decimal places"
@@ -33,7 +31,7 @@ fn unknown_type(row: Row, name: Str) -> Mistake {
 // Whether the row's type has this key.
 spec fn has_type(names: [Text], cells: Cells, type_key: Str) -> Bool {
   name = written(names, cells, "type")
-  key(name) returns _ and key(name) == type_key
+  name_key(name) returns _ and name_key(name) == type_key
 }
 
 // Whether the thresholds are just what this row of the types file says.
@@ -43,7 +41,7 @@ spec fn are_thresholds_in(thresholds: Thresholds, names: [Text], cells: Cells) -
     and Points.read(written(names, cells, "due_at")) == thresholds.due_at
     and match thresholds.critical_at {
       some(limit) => Points.read(critical_at) == limit
-      none => key(critical_at) returns _ and key(critical_at) == "never"
+      none => name_key(critical_at) returns _ and name_key(critical_at) == "never"
     }
 }
 
@@ -74,13 +72,13 @@ pub fn read_thresholds(text: Str) -> Map<Text, Thresholds> {
 
     row = sheet.row()
     name = row.filled_cell("type")
-    if types.has(key(name)) { fail row.mistake("the type \"{name}\" is listed twice") }
+    if types.has(name_key(name)) { fail row.mistake("the type \"{name}\" is listed twice") }
 
     expected = "a condition from 0 to 99.99"
     due_at = row.parsed("due_at", expected, parse_threshold)
 
     // A blank isn't taken for "never", since a cell left out by accident would hide a danger.
-    critical_at: Threshold? = if key(row.cell("critical_at")) == "never" {
+    critical_at: Threshold? = if name_key(row.cell("critical_at")) == "never" {
       none
     } else {
       row.parsed("critical_at", "{expected} or the word never", parse_threshold)
@@ -90,7 +88,7 @@ pub fn read_thresholds(text: Str) -> Map<Text, Thresholds> {
       fail row.mistake("critical_at is above due_at, but a lower condition is a worse one")
     }
 
-    types[key(name)] = Thresholds { name, due_at, critical_at }
+    types[name_key(name)] = Thresholds { name, due_at, critical_at }
   }
 
   types
@@ -156,10 +154,10 @@ pub fn read_conditions(text: Str, types: Map<Text, Thresholds>) -> Map<Text, Fro
 
     row = sheet.row()
     name = row.filled_cell("type")
-    if not types.has(key(name)) { fail unknown_type(row, name) }
+    if not types.has(name_key(name)) { fail unknown_type(row, name) }
 
     band = read_band(row)
-    edit bands = bands_by_type.get_or_insert(key(name), [])
+    edit bands = bands_by_type.get_or_insert(name_key(name), [])
     if bands.any(other => other.up_to == band.up_to) {
       fail row.mistake("\"{name}\" already has a row with this up_to")
     }
@@ -200,10 +198,15 @@ spec fn is_asset_in(
 ) -> Bool {
   asset.id == written(names, cells, "id")
     and asset.name == written(names, cells, "name")
-    and key(written(names, cells, "type")) returns _
-    and types.get(key(written(names, cells, "type"))) == asset.kind
+    and name_key(written(names, cells, "type")) returns _
+    and types.get(name_key(written(names, cells, "type"))) == asset.kind
     and Measure.read(written(names, cells, "quantity")) == asset.quantity
     and Points.read(written(names, cells, "condition")) == asset.condition
+}
+
+// Whether their ids differ by more than case, so that one asset isn't being counted twice.
+spec fn are_distinct(a: Asset, b: Asset) -> Bool {
+  name_key(a.id) returns _ and name_key(b.id) returns _ and name_key(a.id) != name_key(b.id)
 }
 
 // Whether there's one asset for each of the rows and no other, in order of id.
@@ -221,7 +224,9 @@ spec fn is_inventory(
       any cells in rows { is_asset_in(asset, names, cells, types) }
     }
     and every later in 0..assets.size {
-      every earlier in 0..later { assets[earlier].id < assets[later].id }
+      every earlier in 0..later {
+        assets[earlier].id < assets[later].id and are_distinct(assets[earlier], assets[later])
+      }
     }
 }
 
@@ -243,20 +248,23 @@ pub fn read_assets(text: Str, types: Map<Text, Frozen<AssetType>>) -> List<Asset
       and assets.size <= rows.size
       and sheet.rows_left() == rows[assets.size..]
     invariant every at, asset in assets { is_asset_in(asset, names, rows[at], types) }
-    invariant every asset in assets { key(asset.id) returns _ and lines_by_id.has(key(asset.id)) }
+    invariant every asset in assets {
+      name_key(asset.id) returns _ and lines_by_id.has(name_key(asset.id))
+    }
+
     invariant every later in 0..assets.size {
-      every earlier in 0..later { assets[earlier].id != assets[later].id }
+      every earlier in 0..later { are_distinct(assets[earlier], assets[later]) }
     }
 
     row = sheet.row()
     id = row.filled_cell("id")
-    if lines_by_id.get(key(id)) is some(line) {
+    if lines_by_id.get(name_key(id)) is some(line) {
       fail row.mistake("the id \"{id}\" is already on line {line}")
     }
 
-    lines_by_id[key(id)] = row.line
+    lines_by_id[name_key(id)] = row.line
     type_name = row.filled_cell("type")
-    kind = types.get(key(type_name)) else fail unknown_type(row, type_name)
+    kind = types.get(name_key(type_name)) else fail unknown_type(row, type_name)
     expected = "a number above 0, with at most 2 decimal places"
     quantity = row.parsed("quantity", expected, cell => Quantity.of(try Measure.read(cell)))
     condition = read_condition(row, "condition")
