@@ -57,10 +57,11 @@ The backlog is what all the year's unfunded work would cost in that year, safety
 - Reordering the inventory's rows gives the very same assets, in order of id.
 - Each type has the thresholds in its row and just its own rows of conditions, and each year has the
   budget in its row.
-- The forecast is made from those assets and budgets, at the inflation that was given.
+- Each of those is read from the whole of the file that its option names. The forecast is made from
+  those types, assets and budgets, at the inflation that was given.
 
-These proofs start from a file's text. What counts as a row, a cell, a number or the same name is
-left to Stet's libraries.
+What counts as a row, a cell, a number or the same name is left to Stet's libraries, and so is
+reading the command line.
 
 **The forecast.**
 - It always ends, and it's refused only if, in the year that's named, renewing every asset at its
@@ -98,8 +99,7 @@ there to standard output. They don't look inside that call, or at how an amount 
 - That stray quotes, such as ditto marks, are refused and can't join two rows into one. A pair can
   still pass if it joins a line that also has too few cells, or joins the header to the last line.
 - That the order of the rows in the other three files makes no difference, nor the order of the
-  columns, and that main hands each file to the right reader. Generated parks are written to untidy,
-  shuffled files, and run through the command.
+  columns. Generated parks are written to untidy, shuffled files, and run through the command.
 - The rest of the report: its layout, the types, names, conditions and "due since" years as they're
   printed, each year's line of totals and the summary table. Also that the closing list gives each
   danger only once, and the exit codes.

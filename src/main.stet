@@ -52,6 +52,26 @@ fn print_report(assets: [Asset], years: [Year]) {
 // The whole forecast is worked out first, so that bad input never leaves half a report.
 fn run(options: Options) {
   claim if succeeds { print_report returned _ }
+
+  // Each reader gets the whole of its own file, and just what the reader before it returned.
+  claim before input.read_thresholds(text) {
+    any io.read_text(path, _) returned whole { path == options.types.path() and text == whole }
+  }
+
+  claim before input.read_conditions(text, thresholds) {
+    any io.read_text(path, _) returned whole { path == options.conditions.path() and text == whole }
+      and any input.read_thresholds(_) returned given { identical(thresholds, given) }
+  }
+
+  claim before input.read_assets(text, types) {
+    any io.read_text(path, _) returned whole { path == options.assets.path() and text == whole }
+      and any input.read_conditions(_, _) returned given { identical(types, given) }
+  }
+
+  claim before input.read_budgets(text) {
+    any io.read_text(path, _) returned whole { path == options.budgets.path() and text == whole }
+  }
+
   claim before forecast(assets, budgets, _) {
     any input.read_assets(_, _) returned inventory { assets == inventory }
       and any input.read_budgets(_) returned given { budgets == given }
