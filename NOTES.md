@@ -7,6 +7,11 @@
 - **Must deferred work always cost more?** It's always priced afresh, from its new condition and the
   later year's prices. It costs less only if the planner says so, by a negative inflation rate or a
   table in which a worse condition is cheaper. Neither is refused.
+- **Should a number such as 60.000 or 1.23457E+11 be refused?** Here each is read at its exact value,
+  since zeros past the second place and exponents are common in exports. So a planner who writes
+  60.000 for sixty thousand gets 60.00, with no warning. Refusing it would also refuse 420.000000.
+- **May a column that isn't used have a repeated name?** Here two columns called Notes are refused,
+  and the planner has to rename one. They could be ignored, as other unused columns are.
 
 ## Rules that must always hold
 1. No year spends more than its budget.
@@ -28,7 +33,7 @@
   repeated id, type, year or `up_to` is refused, as is a type that isn't in the types file.
 - Blank rows are skipped, even above the header. A row is blank if it has only spaces and commas, or
   quoted cells of spaces. Any other row has to have as many cells as the header.
-- A repeated column name is refused, even if that column isn't used.
+- A repeated column name is refused.
 - A quoted cell may span lines, but its row is refused if two of those lines each have enough commas
   to be a row. Stray quotes, such as a pair of ditto marks, would otherwise hide a row in the cell.
 - An option that's given twice is refused, so that a second `--assets` can't replace the first.

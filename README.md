@@ -105,6 +105,7 @@ there to standard output. They don't look inside that call, or at how an amount 
   danger only once, and the exit codes.
 - That a forecast isn't refused for a vast price that never comes up.
 - That reading the files and printing the report never crash.
-- Size: 50,000 assets over 30 years take under two seconds.
+- Size: 50,000 assets over 30 years are forecast, and each year's rows add up to its totals. That
+  takes a second or two, but no test holds it to a time.
 
 Whole forecasts are also compared with a separate plain model, on generated parks.
