@@ -1,29 +1,33 @@
 # Notes
 
 ## Open questions about the spec
-- **May routine work go ahead while a safety-critical item is unfunded?** Here it may, but only with
-  money that couldn't have paid for that item. Leftover money doesn't roll over, so holding it back
-  would make nothing safer. An item that costs more than every budget is called out every year.
-- **Must deferred work always cost more?** It's always priced afresh, from its new condition and the
-  later year's prices. It costs less only if the planner says so, by a negative inflation rate or a
-  table in which a worse condition is cheaper. Neither is refused.
-- **Should a number such as 60.000 or 1.23457E+11 be refused?** Here each is read at its exact value,
-  since zeros past the second place and exponents are common in exports. So a planner who writes
-  60.000 for sixty thousand gets 60.00, with no warning. Refusing it would also refuse 420.000000.
-- **May a column that isn't used have a repeated name?** Here two columns called Notes are refused,
-  and the planner has to rename one. They could be ignored, as other unused columns are.
+None.
 
 ## Rules that must always hold
-1. No year spends more than its budget.
-2. Routine work never takes money that could have paid for a safety-critical item.
+1. No year spends more than its funds: its budget, plus what it brought in if there's a reserve. No
+   cent appears or vanishes: the funds equal what's spent, carried out and lapsed, and the next year
+   brings in just what was carried out.
+2. Routine work never takes money that could have paid for a safety-critical item in the same year.
+   With a reserve, it never makes next year's shortfall larger.
 3. Every safety-critical item that goes unfunded is called out.
 4. Due work never drops out of sight: each year it's either renewed or in the backlog, once.
 5. Deferred work comes back the next year more worn, at that year's price, and reassessed for safety.
 6. A renewed asset is as good as new, and nothing else ever improves.
-7. Nothing is deferred that the year's unspent money could have paid for.
+7. Without a reserve, nothing is deferred that the year's unspent money could have paid for. With
+   one, a job that fits at its turn waits only if it's routine and would make next year's shortfall
+   larger.
 8. Every row of the inventory is forecast as it's written, or else the file is refused.
+9. With a reserve, a year reports a shortfall exactly when the next year leaves safety-critical work
+   unfunded.
 
 ## Other rules that a user would notice
+- Without a reserve, routine work may use money that's too little for an unfunded safety job.
+- Deferred work is priced afresh, even if that's cheaper, as it can be with negative inflation or a
+  table in which a worse condition costs less.
+- The shortfall counts an asset that's renewed this year if a year's wear makes it safety-critical
+  again. So a renewal spares next year only the difference, which can be less than nothing.
+- With a reserve, a forecast is also refused if a year's funds or its shortfall are too large to
+  count. It isn't refused for a vast price that this year's work spares next year.
 - A decline of 0 is refused, since deferred work has to get worse. So is a threshold of 100, since a
   new asset can't be due.
 - `critical_at` above `due_at` is refused, as a sign of swapped columns or of a scale that runs the
