@@ -37,7 +37,6 @@ None.
   repeated id, type, year or `up_to` is refused, as is a type that isn't in the types file.
 - Blank rows are skipped, even above the header. A row is blank if it has only spaces and commas, or
   quoted cells of spaces. Any other row has to have as many cells as the header.
-- A repeated column name is refused.
 - A quoted cell may span lines, but its row is refused if two of those lines each have enough commas
   to be a row. Stray quotes, such as a pair of ditto marks, would otherwise hide a row in the cell.
 - An option that's given twice is refused, so that a second `--assets` can't replace the first.

@@ -28,6 +28,8 @@ large to count, 2 for a bad command line, and 3 if the report couldn't be writte
 ## What you supply
 Each file is comma-separated UTF-8 with a header row, and other columns are ignored. Condition runs
 from 100 (new) down to 0. Numbers have up to two decimal places, and no currency sign or commas.
+A point is always the decimal mark, so 60.000 is sixty. A file that repeats a column's name is
+refused, even if that column isn't used.
 
 | Option | Columns | Meaning |
 |-|-|-|

@@ -86,3 +86,5 @@ test "bad budgets are refused" {
   row = each("2027,-1", "2027,", "2027,0.001", `2027,"1,000"`, "2027,1e17", "0,1", "2027/28,1")
   expect budgets(row) fails Mistake { line: 2, .. }
 }
+
+test "a point is always the decimal mark" { expect budgets("2027,60.000").amounts == [60] }
