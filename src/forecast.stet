@@ -4,6 +4,7 @@ import ./assets { Asset, Condition, new_condition }
 import ./funding { Job, Plan, cents, fund }
 import ./money { Amount, Money, is_too_much }
 import ./prices { Inflation, PriceIndex }
+import ./reserve { Movement, Reserve, carried, carried_cents }
 
 pub type CalendarYear = Int where 1 <= it <= 9999
 
@@ -17,12 +18,17 @@ pub data Year {
   number: Int,
   states: List<State>,  // There's one for each asset, in the inventory's order.
   prices: PriceIndex,
+  budget: Money,
   plan: Plan,
   backlog: Money,
+  reserve: Movement?,  // This is none in a forecast with no reserve.
 }
 
 // A price or a backlog in this year is more than Money can hold.
 pub data TooCostly { year: Int }
+
+// This year's budget and the reserve that it brings in add up to more than Money can hold.
+pub data TooRich { year: Int }
 
 // Whether the job is this asset's, as it stands and is priced in this year.
 spec fn is_job_for(job: Job, asset: Asset, state: State, year: Int, prices: PriceIndex) -> Bool {
@@ -101,28 +107,54 @@ fn total_cost(jobs: [Job]) -> Money? {
   total
 }
 
+// Whether the year's funds are its budget and this reserve, and every cent of them is accounted
+// for.
+spec fn is_balanced(year: Year, reserve: Reserve?) -> Bool {
+  Reserve { balance, cap } =
+    reserve else return year.reserve is none and year.plan.funds == year.budget
+  Movement { brought_in, carried_out, lapsed } = year.reserve else return false
+  brought_in == balance
+    and year.plan.funds.units == year.budget.units + brought_in.units
+    and year.plan.funds.units == cents(year.plan.renewed) + carried_out.units + lapsed.units
+    and carried_out.units == carried_cents(year.plan.unspent.units, cap)
+}
+
 fn plan_year(
   assets: [Asset],
   take states: List<State>,
   number: Int,
   budget: Money,
   take prices: PriceIndex,
+  reserve: Reserve?,
 ) -> Year {
   claim if succeeds {
     result.number == number
       and result.states == states
-      and result.plan.budget == budget
+      and result.budget == budget
+      and is_balanced(result, reserve)
       and result.backlog.units == cents(result.plan.deferred)
       and is_assessment(result.jobs(), assets, states, number, prices)
   }
 
-  claim if fails costly {
+  claim if fails TooCostly(costly) {
     costly.year == number and is_too_much(worst_case_cents(assets, prices))
   }
 
-  plan = fund(assess(assets, states, number, prices), budget)
+  claim if fails TooRich(rich) {
+    rich.year == number
+      and reserve is some(opening)
+      and is_too_much(budget.units + opening.balance.units)
+  }
+
+  funds = budget.checked_add(reserve?.balance else 0) else fail TooRich { year: number }
+  plan = fund(assess(assets, states, number, prices), funds)
   backlog = total_cost(plan.deferred) else fail TooCostly { year: number }
-  Year { number, states, prices, plan, backlog }
+  movement = reserve.map(opening => {
+    carried_out = carried(plan.unspent, opening.cap)
+    Movement { brought_in: opening.balance, carried_out, lapsed: plan.unspent - carried_out }
+  })
+
+  Year { number, states, prices, budget, plan, backlog, reserve: movement }
 }
 
 pub spec fn Year.jobs(self) -> [Job] { @plan.renewed + @plan.deferred }
@@ -193,43 +225,68 @@ pub spec fn is_history(years: [Year], assets: [Asset]) -> Bool {
   }
 }
 
+// The reserve that's left after these years, which is just what the last of them carried out.
+spec fn reserve_after(years: [Year], opening: Reserve?) -> Reserve? {
+  if years.size == 0 { return opening }
+  Reserve { balance: (try years[years.size - 1].reserve).carried_out, cap: (try opening).cap }
+}
+
 // Whether these are the first years of the forecast.
 pub spec fn is_forecast(
   years: [Year],
   assets: [Asset],
   budgets: Budgets,
   inflation: Inflation,
+  opening: Reserve?,
 ) -> Bool {
   is_history(years, assets)
     and years.size <= budgets.amounts.size
     and every elapsed in 0..years.size {
       year = years[elapsed]
       year.number == budgets.first_year + elapsed
-        and year.plan.budget == budgets.amounts[elapsed]
+        and year.budget == budgets.amounts[elapsed]
+        and (year.reserve is none) == (opening is none)
+        and is_balanced(year, reserve_after(years[..elapsed], opening))
         and year.backlog.units == cents(year.plan.deferred)
         and year.prices.is_after(elapsed, inflation)
     }
 }
 
-pub fn forecast(assets: [Asset], budgets: Budgets, inflation: Inflation) -> List<Year> {
+pub fn forecast(
+  assets: [Asset],
+  budgets: Budgets,
+  inflation: Inflation,
+  opening: Reserve? = none,
+) -> List<Year> {
   claim if succeeds {
-    is_forecast(result, assets, budgets, inflation) and result.size == budgets.amounts.size
+    is_forecast(result, assets, budgets, inflation, opening) and result.size == budgets.amounts.size
   }
 
   // No real park is refused. It takes a year in which renewing all of it could cost more than Money
   // can hold.
-  claim if fails costly {
+  claim if fails TooCostly(costly) {
     elapsed = costly.year - budgets.first_year
     0 <= elapsed < budgets.amounts.size
       and is_too_much(worst_case_cents(assets, PriceIndex.after(elapsed, inflation)))
   }
 
+  // Or it takes a reserve whose opening balance and budgets so far add up to more than that.
+  claim if fails TooRich(rich) {
+    elapsed = rich.year - budgets.first_year
+    0 <= elapsed < budgets.amounts.size
+      and opening is some(first)
+      and is_too_much(
+        first.balance.units + budgets.amounts[..elapsed + 1].sum(amount => amount.units)
+      )
+  }
+
   claim never panics except ["deep recursion"]  // `big` multiplies and divides by halves.
   claim terminates
 
-  var years = List<Year>()
+  var years = List<Year>(), reserve = opening
   for elapsed, budget in budgets.amounts {
-    invariant years.size == elapsed and is_forecast(years, assets, budgets, inflation)
+    invariant years.size == elapsed and is_forecast(years, assets, budgets, inflation, opening)
+    invariant reserve == reserve_after(years, opening)
 
     states = match years.last() {
       some(previous) => states_after(assets, previous)
@@ -237,7 +294,12 @@ pub fn forecast(assets: [Asset], budgets: Budgets, inflation: Inflation) -> List
     }
 
     prices = PriceIndex.after(elapsed, inflation)
-    years.push(plan_year(assets, states, budgets.first_year + elapsed, budget, prices))
+    year = plan_year(assets, states, budgets.first_year + elapsed, budget, prices, reserve)
+    if year.reserve is some(movement) {
+      reserve = Reserve { balance: movement.carried_out, cap: opening?.cap }
+    }
+
+    years.push(year)
   }
 
   years

@@ -20,7 +20,7 @@ test "a renewed asset wears from new, and comes due afresh" {
   expect years.map(year => year.plan.renewed.map(job => job.due_since)) == [[], [2027], [], [2030]]
 }
 
-test "leftover money doesn't roll over" {
+test "without a reserve, leftover money doesn't roll over" {
   years = forecast([asset("B1", bench(), 0)], from_2027([99, 99, 99]), 0)
   expect years.all(year => year.plan.renewed.is_empty() and year.backlog == 100)
 }
@@ -41,6 +41,34 @@ test "the largest backlog is accepted, and so is any price that doesn't come up"
   kind = AssetType { ..bench(), bands: [Band { up_to: 100, decline: 1, unit_cost: largest }] }
   assets = [asset("B1", kind, 0), asset("B2", kind, 100)]
   expect forecast(assets, from_2027([0, 0]), 0).map(year => year.backlog) == [largest, largest]
+}
+
+// Returns what each year brings in, carries out and lets lapse.
+fn movements(years: [Year]) -> List<(Money, Money, Money)> {
+  years
+    .filter_map(year => year.reserve)
+    .map(each => (each.brought_in, each.carried_out, each.lapsed))
+}
+
+test "a reserve pays for what no one budget could" {
+  years = forecast([asset("B1", bench(), 0)], from_2027([40, 40, 40]), 0, Reserve { balance: 5 })
+  expect years.map(year => year.plan.spent()) == [0, 0, 100]
+  expect movements(years) == [(5, 45, 0), (45, 85, 0), (85, 25, 0)]
+}
+
+test "what's above the cap lapses, and neither the reserve nor its cap inflates" {
+  years = forecast([], from_2027([30, 30.01, 0]), 50, Reserve { balance: 0, cap: 60 })
+  expect movements(years) == [(0, 30, 0), (30, 60, 0.01), (60, 60, 0)]
+}
+
+test "funds that are too large to hold fail" {
+  largest = Amount.units(Int.max_value())
+  expect forecast([], from_2027([largest, 0]), 0, Reserve { balance: 0 })[1].plan.funds == largest
+  expect forecast([], from_2027([largest, 0.01]), 0, Reserve { balance: 0 }) fails TooRich {
+    year: 2028,
+  }
+
+  expect forecast([], from_2027([largest, largest]), 0, Reserve { balance: 0, cap: 0 }).size == 2
 }
 
 // The model follows README.md in whole numbers, and calls none of the program's code. Its numbers

@@ -1,4 +1,4 @@
-// Decides which of one year's jobs its budget pays for.
+// Decides which of one year's jobs its funds pay for.
 
 import ./assets { Condition, Urgency }
 import ./money { Money }
@@ -28,23 +28,23 @@ spec fn is_in_rank_order(jobs: [Job]) -> Bool {
 }
 
 pub type Plan {
-  pub readonly budget: Money,
+  pub readonly funds: Money,  // This is the budget, plus any reserve that was brought in.
   pub readonly unspent: Money,
   pub readonly renewed: List<Job>,
   pub readonly deferred: List<Job>,
 }
-  // No year spends more than its budget, since `unspent` can't be negative.
-  claim cents(@renewed) + @unspent.units == @budget.units
+  // No year spends more than its funds, since `unspent` can't be negative.
+  claim cents(@renewed) + @unspent.units == @funds.units
   // Canceling all the routine work still wouldn't pay for an unfunded safety-critical job.
   claim every job in @deferred {
-    if job.urgency is :critical { job.cost.units > @budget.units - critical_cents(@renewed) }
+    if job.urgency is :critical { job.cost.units > @funds.units - critical_cents(@renewed) }
   }
   // Nothing waits that the unspent money could pay for.
   claim every job in @deferred { job.cost > @unspent }
   // Nor does a job wait that fitted when its turn came. With the first claim, that leaves no choice
   // of what to fund.
   claim every job in @deferred {
-    job.cost.units > @budget.units - cents_ahead_of(job, @renewed)
+    job.cost.units > @funds.units - cents_ahead_of(job, @renewed)
   }
   claim is_in_rank_order(@renewed) and is_in_rank_order(@deferred)
 
@@ -60,9 +60,9 @@ spec fn cents_ahead_of(job: Job, jobs: [Job]) -> Int {
 }
 
 pub fn Plan.spent(self) -> Money {
-  claim result.units == cents(@renewed) and result <= @budget
+  claim result.units == cents(@renewed) and result <= @funds
 
-  @budget - @unspent
+  @funds - @unspent
 }
 
 // Puts safety first, then the worst condition, the longest wait, the lowest cost and the earliest
@@ -81,15 +81,15 @@ fn ranked(jobs: [Job]) -> List<Job> {
 }
 
 // Goes down the ranking and funds each job that still fits. A job is never partly funded.
-pub fn fund(jobs: [Job], budget: Money) -> Plan {
-  claim result.budget == budget
+pub fn fund(jobs: [Job], funds: Money) -> Plan {
+  claim result.funds == funds
   claim is_permutation(result.renewed + result.deferred, jobs)
 
-  var renewed = List<Job>(), deferred = List<Job>(), unspent = budget
+  var renewed = List<Job>(), deferred = List<Job>(), unspent = funds
   queue = ranked(jobs)
   for at, job in queue {
     invariant is_permutation(renewed + deferred, queue[..at])
-    invariant cents(renewed) + unspent.units == budget.units
+    invariant cents(renewed) + unspent.units == funds.units
 
     invariant is_in_rank_order(renewed) and is_in_rank_order(deferred)
     invariant every waiting in at..queue.size {
@@ -102,7 +102,7 @@ pub fn fund(jobs: [Job], budget: Money) -> Plan {
     }
 
     invariant every left in deferred {
-      left.cost.units > budget.units - cents_ahead_of(left, renewed)
+      left.cost.units > funds.units - cents_ahead_of(left, renewed)
     }
 
     // While critical jobs are being decided, nothing has been spent on routine ones.
@@ -118,7 +118,7 @@ pub fn fund(jobs: [Job], budget: Money) -> Plan {
     }
   }
 
-  Plan { budget, unspent, renewed, deferred }
+  Plan { funds, unspent, renewed, deferred }
 }
 
 // An asset is never left for one that's no more of a danger, in better condition and no cheaper.

@@ -2,7 +2,7 @@ import cli
 import io
 import system
 import ./assets { Asset }
-import ./forecast { TooCostly, Year, forecast, is_history }
+import ./forecast { TooCostly, TooRich, Year, forecast, is_history }
 import ./input
 import ./prices { Inflation }
 import ./report
@@ -72,13 +72,13 @@ fn run(options: Options) {
     any io.read_text(path, _) returned whole { path == options.budgets.path() and text == whole }
   }
 
-  claim before forecast(assets, budgets, _) {
+  claim before forecast(assets, budgets, _, _) {
     any input.read_assets(_, _) returned inventory { assets == inventory }
       and any input.read_budgets(_) returned given { budgets == given }
   }
 
   claim before print_report(assets, years) {
-    any forecast(inventory, _, inflation) returned planned {
+    any forecast(inventory, _, inflation, _) returned planned {
       assets == inventory and years == planned and inflation == options.inflation
     }
   }
@@ -97,6 +97,7 @@ fn main() -> u8 {
       BadFile(bad) => io.report(1, "renewals: {system.unquoted_line(bad.message)}")
       TooCostly(costly) =>
         io.report(1, "renewals: the costs in {costly.year} are too large to count")
+      TooRich(rich) => io.report(1, "renewals: the funds in {rich.year} are too large to count")
       io.Error(cause) => io.report(3, "renewals: the report is incomplete: {cause.reason}")
     }
   }

@@ -82,7 +82,7 @@ pub fn year_section(assets: [Asset], year: Year) -> Text {
 
   plan = year.plan
   var text = "== {year.number} ==\n{job_table(assets, plan)}\n"
-  text.add("Spent {money_text(plan.spent())} of {money_text(plan.budget)}")
+  text.add("Spent {money_text(plan.spent())} of {money_text(plan.funds)}")
   text.add(" on {plan.renewed.size.with_noun("renewal")}.")
   text.add(" Backlog: {money_text(year.backlog)} for {plan.deferred.size.with_noun("asset")}.\n")
 
@@ -98,7 +98,7 @@ fn summary_row(year: Year) -> List<Text> {
   plan = year.plan
   [
     "{year.number}",
-    money_text(plan.budget),
+    money_text(year.budget),
     money_text(plan.spent()),
     money_text(plan.unspent),
     money_text(year.backlog),
