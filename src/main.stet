@@ -4,8 +4,10 @@ import system
 import ./assets { Asset }
 import ./forecast { TooCostly, TooRich, Year, forecast, is_history }
 import ./input
+import ./money { Money }
 import ./prices { Inflation }
 import ./report
+import ./reserve { Reserve }
 import ./sheet { Mistake }
 
 // Forecasts which park assets each year's budget can renew, funding safety first.
@@ -16,9 +18,18 @@ data Options {
   types: cli.File,       // CSV of type,due_at,critical_at
   conditions: cli.File,  // CSV of type,up_to,decline,cost
   inflation: Inflation,  // the yearly rise in costs, such as 3.5
+  reserve: Money?,       // keep a reserve, with this opening balance
+  reserve_cap: Money?,   // the most that a year may carry out, if there's a limit
 }
+  where reserve_cap is none or reserve is not none, "--reserve-cap needs --reserve",
+    not (reserve is some(balance) and reserve_cap is some(cap) and balance > cap),
+    "--reserve is above --reserve-cap"
 
-Options is cli.Cli { inflation as "--inflation PERCENT" }
+Options is cli.Cli {
+  inflation as "--inflation PERCENT",
+  reserve as "--reserve AMOUNT",
+  reserve_cap as "--reserve-cap AMOUNT"
+}
 
 data BadFile { message: Text }
 
@@ -78,8 +89,12 @@ fn run(options: Options) {
   }
 
   claim before print_report(assets, years) {
-    any forecast(inventory, _, inflation, _) returned planned {
-      assets == inventory and years == planned and inflation == options.inflation
+    any forecast(inventory, _, inflation, opening) returned planned {
+      assets == inventory
+        and years == planned
+        and inflation == options.inflation
+        and opening?.balance == options.reserve
+        and opening?.cap == options.reserve_cap
     }
   }
 
@@ -87,7 +102,8 @@ fn run(options: Options) {
   types = load(options.conditions, text => input.read_conditions(text, thresholds))
   assets = load(options.assets, text => input.read_assets(text, types))
   budgets = load(options.budgets, input.read_budgets)
-  print_report(assets, forecast(assets, budgets, options.inflation))
+  opening = options.reserve.map(balance => Reserve { balance, cap: options.reserve_cap })
+  print_report(assets, forecast(assets, budgets, options.inflation, opening))
 }
 
 fn main() -> u8 {

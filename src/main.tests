@@ -128,6 +128,47 @@ test "a repeated option, such as a second inventory, doesn't replace the first" 
   })
 }
 
+test "a reserve's opening balance may be anything from 0 up to its cap" with scenarios {
+  with_tool(() => {
+    expect run_command("{files} --inflation 0 --reserve 0").stdout.contains("Spent 0.00 of 400.00")
+    expect run_command("{files} --inflation 0 --reserve 99.99 --reserve-cap 99.99").stdout.contains(
+      "Spent 0.00 of 499.99 on 0 renewals. Backlog: 500.00 for 1 asset.\n"
+        + "Reserve: 99.99 brought in, 99.99 carried out, 400.00 lapsed.\n"
+    )
+  })
+}
+
+test "a bad reserve exits with 2, and names its option" with scenarios {
+  (options, message) = each(
+    ("--reserve-cap 300", "--reserve-cap needs --reserve"),
+    ("--reserve 300.01 --reserve-cap 300", "--reserve is above --reserve-cap"),
+    ("--reserve 1 --reserve 2", "--reserve was given twice"),
+    ("--reserve 1 --reserve-cap 2 --reserve-cap 3", "--reserve-cap was given twice"),
+  )
+  with_tool(() => {
+    expect run_command("{files} --inflation 0 {options}")
+      == CommandResult { exit_code: 2, stderr: "renewals: {message} (see --help)\n" }
+  })
+}
+
+test "a bad amount exits with 2, and names its option" with scenarios {
+  (others, option) = each(("", "--reserve"), ("--reserve 0", "--reserve-cap"))
+  with_tool(() => {
+    for amount in ["", "-0.01", "1.001", "lots", "1,000", "92233720368547758.08"] {
+      outcome = run_command("{files} --inflation 0 {others} {option} {amount}")
+      expect outcome.exit_code == 2 and outcome.stdout.is_empty()
+      expect outcome.stderr.starts_with("renewals: {option} ")
+    }
+  })
+}
+
+test "funds that outgrow the largest amount are refused" with scenarios {
+  with_tool(() => {
+    expect run_command("{files} --inflation 0 --reserve 92233720368547358.07")
+      == refusal("the funds in 2028 are too large to count")
+  })
+}
+
 // A good park, with sizes that a real one could have, in hundredths.
 type Cents = Int where 0 <= it <= 1_000_000_000
 type Hundredths = Int where 1 <= it <= 1_000_000

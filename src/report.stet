@@ -6,6 +6,7 @@ import ./exposures { Exposure, are_all_exposures, exposures, unfunded_critical }
 import ./forecast { Year, is_history }
 import ./funding { Job, Plan }
 import ./money { Money }
+import ./reserve { Movement }
 
 fn money_text(amount: Money) -> Text { amount.text().with_commas() }
 
@@ -65,6 +66,12 @@ fn job_table(assets: [Asset], plan: Plan) -> Text {
   format_table(job_rows(assets, plan), [:left, :left, :left, :right, :right, :right])
 }
 
+fn reserve_line(movement: Movement) -> Text {
+  Movement { brought_in, carried_out, lapsed } = movement
+  "Reserve: {money_text(brought_in)} brought in, {money_text(carried_out)} carried out,"
+    + " {money_text(lapsed)} lapsed.\n"
+}
+
 // One year's work, spending and backlog, ending in a blank line.
 pub fn year_section(assets: [Asset], year: Year) -> Text {
   claim if year.plan.renewed.size + year.plan.deferred.size > 0 {
@@ -85,6 +92,7 @@ pub fn year_section(assets: [Asset], year: Year) -> Text {
   text.add("Spent {money_text(plan.spent())} of {money_text(plan.funds)}")
   text.add(" on {plan.renewed.size.with_noun("renewal")}.")
   text.add(" Backlog: {money_text(year.backlog)} for {plan.deferred.size.with_noun("asset")}.\n")
+  if year.reserve is some(movement) { text.add(reserve_line(movement)) }
 
   unfunded = unfunded_critical(plan).size
   if unfunded > 0 {
@@ -94,14 +102,25 @@ pub fn year_section(assets: [Asset], year: Year) -> Text {
   text + "\n"
 }
 
+fn summary_heading(has_reserve: Bool) -> List<Text> {
+  var heading: List<Text> = if has_reserve {
+    ["Year", "Budget", "Brought in", "Spent", "Carried out", "Lapsed", "Backlog"]
+  } else {
+    ["Year", "Budget", "Spent", "Unspent", "Backlog"]
+  }
+
+  heading + ["Renewed", "Deferred", "Unfunded safety"]
+}
+
 fn summary_row(year: Year) -> List<Text> {
   plan = year.plan
-  [
-    "{year.number}",
-    money_text(year.budget),
-    money_text(plan.spent()),
-    money_text(plan.unspent),
-    money_text(year.backlog),
+  amounts: List<Money> = if year.reserve is some(Movement { brought_in, carried_out, lapsed }) {
+    [year.budget, brought_in, plan.spent(), carried_out, lapsed, year.backlog]
+  } else {
+    [year.budget, plan.spent(), plan.unspent, year.backlog]
+  }
+
+  ["{year.number}"] + amounts.map(money_text) + [
     plan.renewed.size.with_commas(),
     plan.deferred.size.with_commas(),
     unfunded_critical(plan).size.with_commas(),
@@ -181,10 +200,8 @@ pub fn summary(assets: [Asset], years: [Year]) -> Text {
   proved require is_history(years, assets)
   claim result.ends_with(safety_section(assets, years))
 
-  var rows: List<List<Text>> = [
-    ["Year", "Budget", "Spent", "Unspent", "Backlog", "Renewed", "Deferred", "Unfunded safety"],
-  ]
+  var rows: List<List<Text>> = [summary_heading(years.any(year => year.reserve is not none))]
   for year in years { rows.push(summary_row(year)) }
-  alignments: List<Align> = [:left, :right, :right, :right, :right, :right, :right, :right]
+  alignments = List.filled_by(rows[0].size, at => if at == 0 { Align.left } else { :right })
   "== Summary ==\n{format_table(rows, alignments)}\n{safety_section(assets, years)}"
 }

@@ -1,5 +1,6 @@
 import ./assets { AssetType, Points }
 import ./forecast { Budgets, forecast }
+import ./reserve { Reserve }
 import ./samples { asset, bench, playground }
 
 fn from_2027(assets: [Asset], take amounts: List<Money>) -> List<Year> {
@@ -54,6 +55,20 @@ test "the summary tells apart each time that an asset is left unsafe" {
     Asset  Type   Unfunded in  Outcome                       Name
     B1     bench  2027-2028    renewed in 2029
     B1     bench  2031         STILL UNFUNDED, needs 100.00
+
+    """
+}
+
+test "with a reserve, the summary follows the money" {
+  assets = [asset("B1", bench(), 0)]
+  budgets = Budgets { first_year: 2027, amounts: [70, 1000] }
+  expect summary(assets, forecast(assets, budgets, 0, Reserve { balance: 5, cap: 60 })) == """
+    == Summary ==
+    Year    Budget  Brought in   Spent  Carried out  Lapsed  Backlog  Renewed  Deferred  Unfunded safety
+    2027     70.00        5.00    0.00        60.00   15.00   100.00        0         1                0
+    2028  1,000.00       60.00  100.00        60.00  900.00     0.00        1         0                0
+
+    No safety-critical work goes unfunded.
 
     """
 }
