@@ -1,7 +1,9 @@
 // Decides which of one year's jobs its funds pay for.
 
+import big { Integer }
 import ./assets { Condition, Urgency }
 import ./money { Money }
+import ./reserve { Outlook, shortfall, shortfall_cents }
 
 // The renewal of one asset, as it's assessed in one year.
 pub data Job {
@@ -32,20 +34,27 @@ pub type Plan {
   pub readonly unspent: Money,
   pub readonly renewed: List<Job>,
   pub readonly deferred: List<Job>,
+  pub readonly is_held_back: List<Bool>,  // For each deferred job, this is whether it fitted.
+  pub readonly shortfall: Integer,        // This is next year's, in cents.
+  pub readonly outlook: ProofOnly<Outlook?>,
 }
+  claim @is_held_back.size == @deferred.size
   // No year spends more than its funds, since `unspent` can't be negative.
   claim cents(@renewed) + @unspent.units == @funds.units
   // Canceling all the routine work still wouldn't pay for an unfunded safety-critical job.
   claim every job in @deferred {
     if job.urgency is :critical { job.cost.units > @funds.units - critical_cents(@renewed) }
   }
-  // Nothing waits that the unspent money could pay for.
-  claim every job in @deferred { job.cost > @unspent }
-  // Nor does a job wait that fitted when its turn came. With the first claim, that leaves no choice
-  // of what to fund.
-  claim every job in @deferred {
-    job.cost.units > @funds.units - cents_ahead_of(job, @renewed)
+  // Unless it's held back, nothing waits that the unspent money could pay for.
+  claim every at, job in @deferred { @is_held_back[at] or job.cost > @unspent }
+  // A job that waits is held back if it fitted when its turn came, and it had to be.
+  claim every at, job in @deferred {
+    waits_rightly(job, @is_held_back[at], @renewed, @funds, @outlook)
   }
+  // No job went ahead that had to be held back. With the claims above, that leaves no choice of
+  // what to fund.
+  claim every at, job in @renewed { not harms_next_year(job, @renewed[..at], @funds, @outlook) }
+  claim @shortfall.value() == shortfall_after(@renewed, @funds, @outlook)
   claim is_in_rank_order(@renewed) and is_in_rank_order(@deferred)
 
 pub spec fn cents(jobs: [Job]) -> Int { jobs.sum(job => job.cost.units) }
@@ -57,6 +66,37 @@ spec fn critical_cents(jobs: [Job]) -> Int {
 // What these jobs cost, leaving out those that `job` outranks.
 spec fn cents_ahead_of(job: Job, jobs: [Job]) -> Int {
   jobs.sum(other => if outranks(job, other) { 0 } else { other.cost.units })
+}
+
+// What renewing this job's asset takes off the cost of next year's safety work.
+pub spec fn spared_cents(job: Job, outlook: Outlook) -> Int {
+  if job.asset < outlook.spared.size { outlook.spared[job.asset].value() } else { 0 }
+}
+
+// Next year's shortfall, if just these jobs are paid for.
+pub spec fn shortfall_after(jobs: [Job], funds: Money, outlook: Outlook?) -> Int {
+  next = outlook else return 0
+  gap = next.gap.value() - jobs.sum(job => spared_cents(job, next))
+  shortfall_cents(gap, funds.units - cents(jobs), next.cap)
+}
+
+// Whether it's a routine job that would make next year's shortfall larger than `earlier` leave it.
+spec fn harms_next_year(job: Job, earlier: [Job], funds: Money, outlook: Outlook?) -> Bool {
+  job.urgency is :routine
+    and shortfall_after(earlier + [job], funds, outlook) > shortfall_after(earlier, funds, outlook)
+}
+
+// Whether the job didn't fit at its turn, or else fitted and is held back for next year's sake.
+spec fn waits_rightly(
+  job: Job,
+  is_held_back: Bool,
+  renewed: [Job],
+  funds: Money,
+  outlook: Outlook?,
+) -> Bool {
+  earlier = renewed.filter(other => not outranks(job, other))
+  is_held_back == (job.cost.units <= funds.units - cents(earlier))
+    and if is_held_back { harms_next_year(job, earlier, funds, outlook) }
 }
 
 pub fn Plan.spent(self) -> Money {
@@ -80,12 +120,18 @@ fn ranked(jobs: [Job]) -> List<Job> {
   )
 }
 
-// Goes down the ranking and funds each job that still fits. A job is never partly funded.
-pub fn fund(jobs: [Job], funds: Money) -> Plan {
-  claim result.funds == funds
+// Goes down the ranking and funds each job that still fits. A job is never partly funded. Given an
+// outlook, it holds back any routine job that would make next year's shortfall larger.
+pub fn fund(jobs: [Job], funds: Money, outlook: Outlook? = none) -> Plan {
+  require if outlook is some(next) {
+    every job in jobs { job.asset < next.spared.size }
+  }
+
+  claim result.funds == funds and result.outlook == outlook
   claim is_permutation(result.renewed + result.deferred, jobs)
 
   var renewed = List<Job>(), deferred = List<Job>(), unspent = funds
+  var is_held_back = List<Bool>(), gap = outlook?.gap else Integer.from_int(0)
   queue = ranked(jobs)
   for at, job in queue {
     invariant is_permutation(renewed + deferred, queue[..at])
@@ -110,21 +156,50 @@ pub fn fund(jobs: [Job], funds: Money) -> Plan {
       critical_cents(renewed) == cents(renewed)
     }
 
-    if job.cost <= unspent {
+    fits = job.cost <= unspent
+    var goes_ahead = fits
+    if fits and outlook is some(Outlook { spared, cap, .. }) {
+      new_gap = gap.sub(spared[job.asset])
+      goes_ahead = job.urgency is :critical
+        or shortfall(new_gap, unspent - job.cost, cap).compare(shortfall(gap, unspent, cap)) <= 0
+      if goes_ahead { gap = new_gap }
+    }
+
+    if goes_ahead {
       unspent -= job.cost
       renewed.push(job)
     } else {
       deferred.push(job)
+      is_held_back.push(fits)
     }
   }
 
-  Plan { funds, unspent, renewed, deferred }
+  Plan {
+    funds,
+    unspent,
+    renewed,
+    deferred,
+    is_held_back,
+    shortfall: shortfall(gap, unspent, outlook?.cap),
+    outlook: proof_only(outlook),
+  }
 }
 
-// An asset is never left for one that's no more of a danger, in better condition and no cheaper.
-pub proof fn worse_is_not_passed_over(plan: Plan, left: Job, chosen: Job) {
-  require plan.deferred.has(left) and plan.renewed.has(chosen)
+// Unless it's held back, an asset is never left for one that's no more of a danger, in better
+// condition and no cheaper.
+pub proof fn worse_is_not_passed_over(plan: Plan, at: Size, chosen: Job) {
+  require at < plan.deferred.size and not plan.is_held_back[at] and plan.renewed.has(chosen)
+
+  spec left = plan.deferred[at]
+
   require left.urgency is :critical or chosen.urgency is :routine
   require left.condition < chosen.condition
+
   claim chosen.cost < left.cost
+}
+
+// Safety work is never held back, and nor is anything in a year that doesn't look ahead.
+pub proof fn only_routine_work_is_held_back(plan: Plan, at: Size) {
+  require at < plan.deferred.size and plan.is_held_back[at]
+  claim plan.deferred[at].urgency is :routine and plan.outlook is not none
 }

@@ -39,6 +39,51 @@ test "a budget is spent to the cent, and no further" {
   expect fund([], 100).unspent == 100
 }
 
+// A Plan has no `==`, because of its proof-only field.
+fn Plan.fields(self) -> (Money, Money, List<Job>, List<Job>, List<Bool>, Integer) {
+  (@funds, @unspent, @renewed, @deferred, @is_held_back, @shortfall)
+}
+
 test "the order in which jobs are given makes no difference" (jobs: List<Job>, budget: Money) {
-  expect fund(jobs.reversed(), budget) == fund(jobs, budget)
+  expect fund(jobs.reversed(), budget).fields() == fund(jobs, budget).fields()
+}
+
+// `gap` and `spared` are in whole units of money.
+fn looking_ahead(gap: Int, spared: [Int], cap: Money? = none) -> Outlook {
+  Outlook {
+    gap: Integer.from_int(gap * 100),
+    spared: spared.map(each => Integer.from_int(each * 100)),
+    cap,
+  }
+}
+
+test "routine work is held back if next year's safety work needs the money" {
+  plan = fund([routine(0, 40), routine(1, 0.01), routine(2, 70)], 100, looking_ahead(60, [0, 0, 0]))
+  expect plan.renewed == [routine(1, 0.01)]
+  expect plan.is_held_back == [true, true] and plan.shortfall.is_zero()
+
+  exact = fund([routine(0, 40), routine(1, 70)], 100, looking_ahead(60, [0, 0]))
+  expect exact.renewed == [routine(0, 40)] and exact.is_held_back == [false]
+}
+
+test "safety work goes ahead, whatever it leaves for next year" {
+  plan = fund([critical(0, 90)], 100, looking_ahead(60, [0]))
+  expect plan.spent() == 90 and plan.shortfall.to_int() == 5000
+}
+
+test "routine work may use money that would lapse anyway" {
+  plan = fund([routine(0, 30), routine(1, 31)], 100, looking_ahead(500, [0, 0], cap: 70))
+  expect plan.renewed == [routine(0, 30)] and plan.is_held_back == [true]
+}
+
+test "a job goes ahead if it spares next year at least its own cost" {
+  expect fund([routine(0, 50)], 100, looking_ahead(500, [50])).spent() == 50
+  expect fund([routine(0, 50.01)], 100, looking_ahead(500, [50])).is_held_back == [true]
+}
+
+test "a job that's held back isn't looked at again when a later one ends the shortfall" {
+  plan =
+    fund([routine(0, 10), routine(1, 20), routine(2, 30)], 100, looking_ahead(500, [0, 500, 0]))
+  expect plan.deferred == [routine(0, 10)] and plan.is_held_back == [true]
+  expect plan.unspent == 50 and plan.shortfall.is_zero()
 }

@@ -1,5 +1,6 @@
 // The fund that carries unspent money from one year into the next.
 
+import big { Integer }
 import ./money { Money }
 
 // The reserve as a year begins. `cap` limits what a year may carry out, and is none if nothing
@@ -18,4 +19,24 @@ pub fn carried(unspent: Money, cap: Money?) -> Money {
   claim result.units == carried_cents(unspent.units, cap)
 
   min(unspent, cap else unspent)
+}
+
+// Next year's safety work, as this year's funding sees it. It's in cents, with no limit on their
+// size, because it includes prices that this year's work may keep from ever coming up.
+pub data Outlook {
+  gap: Integer,           // This is the work's cost less next year's budget, if nothing is renewed.
+  spared: List<Integer>,  // For each asset, this is how much renewing it would take off the gap.
+  cap: Money?,
+}
+
+pub spec fn shortfall_cents(gap: Int, unspent: Int, cap: Money?) -> Int {
+  max(gap - carried_cents(unspent, cap), 0)
+}
+
+// How much of the gap would be left if the year ended with this much unspent.
+pub fn shortfall(gap: Integer, unspent: Money, cap: Money?) -> Integer {
+  claim result.value() == shortfall_cents(gap.value(), unspent.units, cap)
+
+  uncovered = gap.sub_int(carried(unspent, cap).units)
+  if uncovered.sign() > 0 { uncovered } else { Integer.from_int(0) }
 }
