@@ -3,8 +3,9 @@
 import ./assets { Asset, Condition, new_condition }
 import ./funding { Job, Plan, cents, fund }
 import ./money { Amount, Money, is_too_much }
+import ./outlook { look_ahead }
 import ./prices { Inflation, PriceIndex }
-import ./reserve { Movement, Reserve, carried, carried_cents }
+import ./reserve { Movement, Outlook, Reserve, carried, carried_cents }
 
 pub type CalendarYear = Int where 1 <= it <= 9999
 
@@ -22,9 +23,10 @@ pub data Year {
   plan: Plan,
   backlog: Money,
   reserve: Movement?,  // This is none in a forecast with no reserve.
+  shortfall: Money,    // This is next year's, and is 0 with no reserve and in the last year.
 }
 
-// A price or a backlog in this year is more than Money can hold.
+// A price, a backlog or the shortfall for this year is more than Money can hold.
 pub data TooCostly { year: Int }
 
 // This year's budget and the reserve that it brings in add up to more than Money can hold.
@@ -126,6 +128,7 @@ fn plan_year(
   budget: Money,
   take prices: PriceIndex,
   reserve: Reserve?,
+  outlook: Outlook?,
 ) -> Year {
   claim if succeeds {
     result.number == number
@@ -147,14 +150,15 @@ fn plan_year(
   }
 
   funds = budget.checked_add(reserve?.balance else 0) else fail TooRich { year: number }
-  plan = fund(assess(assets, states, number, prices), funds)
+  plan = fund(assess(assets, states, number, prices), funds, outlook)
   backlog = total_cost(plan.deferred) else fail TooCostly { year: number }
+  shortfall = Amount.units(plan.shortfall.to_int() else fail TooCostly { year: number + 1 })
   movement = reserve.map(opening => {
     carried_out = carried(plan.unspent, opening.cap)
     Movement { brought_in: opening.balance, carried_out, lapsed: plan.unspent - carried_out }
   })
 
-  Year { number, states, prices, budget, plan, backlog, reserve: movement }
+  Year { number, states, prices, budget, plan, backlog, reserve: movement, shortfall }
 }
 
 pub spec fn Year.jobs(self) -> [Job] { @plan.renewed + @plan.deferred }
@@ -294,7 +298,15 @@ pub fn forecast(
     }
 
     prices = PriceIndex.after(elapsed, inflation)
-    year = plan_year(assets, states, budgets.first_year + elapsed, budget, prices, reserve)
+    outlook: Outlook? = if opening is some(Reserve { cap, .. })
+        and elapsed + 1 < budgets.amounts.size {
+      next_prices = PriceIndex.after(elapsed + 1, inflation)
+      look_ahead(assets, states, next_prices, budgets.amounts[elapsed + 1], cap)
+    } else {
+      none
+    }
+
+    year = plan_year(assets, states, budgets.first_year + elapsed, budget, prices, reserve, outlook)
     if year.reserve is some(movement) {
       reserve = Reserve { balance: movement.carried_out, cap: opening?.cap }
     }

@@ -71,6 +71,29 @@ test "funds that are too large to hold fail" {
   expect forecast([], from_2027([largest, largest]), 0, Reserve { balance: 0, cap: 0 }).size == 2
 }
 
+test "the shortfall counts an asset that isn't due yet, at next year's condition and price" {
+  assets = [asset("B1", bench(), 0), asset("G1", AssetType { ..bench(), critical_at: 30 }, 60)]
+  years = forecast(assets, from_2027([100, 5]), 10, Reserve { balance: 0 })
+  expect years[0].plan.is_held_back == [true]
+  expect years.map(year => year.shortfall) == [5, 0]
+}
+
+test "the shortfall counts a renewed asset that's a danger again the next year" {
+  kind = AssetType { ..bench(), due_at: 70, critical_at: 70 }
+  years = forecast([asset("G1", kind, 0)], from_2027([130, 0]), 0, Reserve { balance: 0 })
+  expect years[0].plan.spent() == 100 and years[0].shortfall == 70
+}
+
+test "vast safety prices that this year's work spares aren't refused, but a vast shortfall is" {
+  vast = Band { up_to: 10, decline: 1, unit_cost: Amount.units(Int.max_value()) }
+  kind = AssetType { ..bench(), critical_at: 10, bands: bench().bands + [vast] }
+  assets = [asset("B1", kind, 20), asset("B2", kind, 20)]
+  expect forecast(assets, from_2027([200, 0]), 5, Reserve { balance: 0 })[0].shortfall == 0
+  expect forecast(assets, from_2027([100, 0]), 5, Reserve { balance: 0 }) fails TooCostly {
+    year: 2028,
+  }
+}
+
 // The model follows README.md in whole numbers, and calls none of the program's code. Its numbers
 // are coarse, so that ties and exact fits are common.
 type Tens = Int where 0 <= it <= 10
@@ -97,34 +120,86 @@ fn ModelAsset.rates(self, condition: Int) -> (Few, Tens) {
   if condition <= below_new(@poor_up_to) { @poor } else { @sound }
 }
 
-// Returns each year's renewed jobs and deferred jobs.
-fn model(items: [ModelAsset], budgets: [Int], rate: Int) -> List<(List<ModelJob>, List<ModelJob>)> {
-  var conditions = items.map(item => item.condition * 10), waiting = Map<Int, Int>()
-  var years = List<(List<ModelJob>, List<ModelJob>)>()
-  for elapsed, budget in budgets {
+fn ModelAsset.is_critical(self, condition: Int) -> Bool {
+  @critical_at is some(limit) and condition <= below_new(limit)
+}
+
+fn ModelAsset.worn(self, condition: Int) -> Int { max(condition - @rates(condition).0 * 10, 0) }
+
+fn ModelAsset.price(self, condition: Int, rate: Int, elapsed: Int) -> Int {
+  exact = @rates(condition).1 * 100 * @quantity * (100 + rate).pow(elapsed)
+  (2 * exact + 100.pow(elapsed)) / (2 * 100.pow(elapsed))
+}
+
+data ModelPark { items: List<ModelAsset>, budgets: List<Int>, rate: Int, reserve: (Int, Int?)? }
+
+data ModelYear {
+  renewed: List<ModelJob> = [],
+  deferred: List<ModelJob> = [],
+  held_back: List<ModelJob> = [],
+  movement: (Int, Int, Int)? = none,
+  shortfall: Int = 0,
+}
+
+fn ModelPark.carried(self, left: Int) -> Int {
+  (_, cap) = @reserve else return 0
+  if cap is some(limit) { min(left, limit * 100) } else { left }
+}
+
+// Goes through the whole park afresh, as if the year ended with these conditions and cents.
+fn ModelPark.shortfall(self, elapsed: Int, conditions: [Int], left: Int) -> Int {
+  if @reserve is none or elapsed + 1 == @budgets.size { return 0 }
+  var cost = 0
+  for at, item in @items {
+    next = item.worn(conditions[at])
+    if item.is_critical(next) { cost += item.price(next, @rate, elapsed + 1) }
+  }
+
+  max(cost - @budgets[elapsed + 1] * 100 - @carried(left), 0)
+}
+
+fn model(park: ModelPark) -> List<ModelYear> {
+  var conditions = park.items.map(item => item.condition * 10), waiting = Map<Int, Int>()
+  var years = List<ModelYear>(), brought_in = (park.reserve?.0 else 0) * 100
+  for elapsed, budget in park.budgets {
     var due = List<ModelJob>()
-    for at, item in items {
+    for at, item in park.items {
       condition = conditions[at]
-      is_critical = item.critical_at is some(limit) and condition <= below_new(limit)
+      is_critical = item.is_critical(condition)
       if not is_critical and condition > below_new(item.due_at) { continue }
-      exact = item.rates(condition).1 * 100 * item.quantity * (100 + rate).pow(elapsed)
-      price = (2 * exact + 100.pow(elapsed)) / (2 * 100.pow(elapsed))
+      price = item.price(condition, park.rate, elapsed)
       due.push((not is_critical, condition, waiting.get(at) else (2027 + elapsed), price, at))
     }
 
-    var left = budget * 100, renewed = List<ModelJob>()
-    while due.filter(job => job.3 <= left).min() is some(best) {
-      left -= best.3
-      conditions[best.4] = 100
-      renewed.push(best)
-      due.retain(job => job != best)
+    var left = budget * 100 + brought_in, year = ModelYear {}
+    for job in due.sorted() {
+      (is_routine, _, _, price, at) = job
+      var if_renewed = copy conditions
+      if_renewed[at] = 100
+      if price > left {
+        year.deferred.push(job)
+      } else if is_routine
+          and park.shortfall(elapsed, if_renewed, left - price)
+            > park.shortfall(elapsed, conditions, left) {
+        year.deferred.push(job)
+        year.held_back.push(job)
+      } else {
+        left -= price
+        conditions = if_renewed
+        year.renewed.push(job)
+      }
     }
 
-    waiting = Map.of(due, job => (job.4, job.2))
-    years.push((renewed, due.sorted()))
-    for at, item in items {
-      conditions[at] = max(conditions[at] - item.rates(conditions[at]).0 * 10, 0)
+    carried_out = park.carried(left)
+    if park.reserve is not none {
+      year.movement = (brought_in, carried_out, left - carried_out)
     }
+
+    year.shortfall = park.shortfall(elapsed, conditions, left)
+    brought_in = carried_out
+    waiting = Map.of(year.deferred, job => (job.4, job.2))
+    years.push(year)
+    for at, item in park.items { conditions[at] = item.worn(conditions[at]) }
   }
 
   years
@@ -149,14 +224,54 @@ fn as_model(job: Job) -> ModelJob {
   (job.urgency is :routine, job.condition.units / 100, job.due_since, job.cost.units, job.asset)
 }
 
+fn as_model_year(year: Year) -> ModelYear {
+  var held_back = List<ModelJob>()
+  for at, job in year.plan.deferred {
+    if year.plan.is_held_back[at] { held_back.push(as_model(job)) }
+  }
+
+  ModelYear {
+    renewed: year.plan.renewed.map(as_model),
+    deferred: year.plan.deferred.map(as_model),
+    held_back,
+    movement: year.reserve.map(
+      each => (each.brought_in.units, each.carried_out.units, each.lapsed.units)
+    ),
+    shortfall: year.shortfall.units,
+  }
+}
+
+fn ModelPark.real_forecast(self) -> List<Year> {
+  opening = @reserve.map(((balance, cap)) => Reserve {
+    balance: Amount(balance),
+    cap: cap.map(limit => Money(limit)),
+  })
+
+  budgets = from_2027(@budgets.map(amount => Amount(amount)))
+  forecast(@items.map(item => item.real()), budgets, Percent(@rate), opening)
+}
+
 test "the forecast agrees with a plain model" (
   items: List<ModelAsset>,
   budgets: [Tens; 7],
   rate: ModelRate,
 ) {
-  amounts = budgets.map(budget => budget * 3)
-  real_budgets = from_2027(amounts.map(amount => Amount(amount)))
-  years = forecast(items.map(item => item.real()), real_budgets, Percent(rate))
-  expect years.map(year => (year.plan.renewed.map(as_model), year.plan.deferred.map(as_model)))
-    == model(items, amounts, rate)
+  park = ModelPark { items, budgets: budgets.map(budget => budget * 3), rate, reserve: none }
+  expect park.real_forecast().map(as_model_year) == model(park)
+}
+
+test "with a reserve, it agrees with the model, and a shortfall foretells unfunded safety work" (
+  items: List<ModelAsset>,
+  budgets: [Tens; 7],
+  rate: ModelRate,
+  balance: Tens,
+  room: Tens?,
+) {
+  scale = each(1, 3)
+  reserve = (balance, room.map(extra => balance + extra))
+  park = ModelPark { items, budgets: budgets.map(budget => budget * scale), rate, reserve }
+  years = park.real_forecast()
+  expect years.map(as_model_year) == model(park)
+  expect years.map(year => year.shortfall > 0)
+    == years[1..].map(next => next.plan.deferred.any(job => job.urgency is :critical)) + [false]
 }

@@ -48,6 +48,14 @@ pub spec fn PriceIndex.cents(self, unit_cost: Money, quantity: Quantity) -> Int 
   (2 * @numerator.value() * unit_cost.units * quantity.units + divisor) / (2 * divisor)
 }
 
+pub fn PriceIndex.price_in_cents(self, unit_cost: Money, quantity: Quantity) -> Integer {
+  claim result.value() == @cents(unit_cost, quantity)
+
+  exact = @numerator.mul_int(unit_cost.units).mul_int(quantity.units)
+  exact.div_rounded(@denominator.mul_int(quantity_units), :half_up)
+    else panic("the denominator is positive")
+}
+
 // Returns none if the price is more than Money can hold.
 pub fn PriceIndex.price(self, unit_cost: Money, quantity: Quantity) -> Money? {
   claim if result is some(price) { @is_price(price, unit_cost, quantity) }
@@ -56,8 +64,5 @@ pub fn PriceIndex.price(self, unit_cost: Money, quantity: Quantity) -> Money? {
     none => is_too_much(@cents(unit_cost, quantity))
   }
 
-  exact = @numerator.mul_int(unit_cost.units).mul_int(quantity.units)
-  cents = exact.div_rounded(@denominator.mul_int(quantity_units), :half_up)
-    else panic("the denominator is positive")
-  Amount.units(try cents.to_int())
+  Amount.units(try @price_in_cents(unit_cost, quantity).to_int())
 }
