@@ -10,17 +10,20 @@ import ./reserve { Movement }
 
 fn money_text(amount: Money) -> Text { amount.text().with_commas() }
 
-table status(is_renewed: Bool, urgency: Urgency) -> Str {
-  true  | :critical => "renewed (safety)"
-  true  | :routine  => "renewed"
-  false | :critical => "UNFUNDED SAFETY"
-  false | :routine  => "deferred"
+type Decision = renewed | deferred | held_back
+
+table status(decision: Decision, urgency: Urgency) -> Str {
+  :renewed   | :critical => "renewed (safety)"
+  :renewed   | :routine  => "renewed"
+  _          | :critical => "UNFUNDED SAFETY"
+  :deferred  | :routine  => "deferred"
+  :held_back | :routine  => "deferred (saving)"
 }
 
-fn job_row(assets: [Asset], job: Job, is_renewed: Bool) -> List<Text> {
+fn job_row(assets: [Asset], job: Job, decision: Decision) -> List<Text> {
   asset = assets[job.asset]
   [
-    status(is_renewed, job.urgency),
+    status(decision, job.urgency),
     asset.id,
     asset.kind.name,
     job.condition.text().without_trailing_zeros(),
@@ -48,15 +51,25 @@ fn job_rows(assets: [Asset], plan: Plan) -> List<List<Text>> {
   }
 
   claim every at, job in plan.deferred {
-    label = if job.urgency is :critical { "UNFUNDED SAFETY" } else { "deferred" }
+    label = if job.urgency is :critical {
+      "UNFUNDED SAFETY"
+    } else if plan.is_held_back[at] {
+      "deferred (saving)"
+    } else {
+      "deferred"
+    }
+
     shows_job(result[1 + plan.renewed.size + at], label, assets, job)
   }
 
   var rows: List<List<Text>> = [
     ["Status", "Asset", "Type", "Condition", "Due since", "Cost", "Name"],
   ]
-  for job in plan.renewed { rows.push(job_row(assets, job, true)) }
-  for job in plan.deferred { rows.push(job_row(assets, job, false)) }
+  for job in plan.renewed { rows.push(job_row(assets, job, :renewed)) }
+  for at, job in plan.deferred {
+    rows.push(job_row(assets, job, if plan.is_held_back[at] { :held_back } else { :deferred }))
+  }
+
   rows
 }
 
@@ -93,6 +106,9 @@ pub fn year_section(assets: [Asset], year: Year) -> Text {
   text.add(" on {plan.renewed.size.with_noun("renewal")}.")
   text.add(" Backlog: {money_text(year.backlog)} for {plan.deferred.size.with_noun("asset")}.\n")
   if year.reserve is some(movement) { text.add(reserve_line(movement)) }
+  if year.shortfall > 0 {
+    text.add("Safety work in {year.number + 1} will be {money_text(year.shortfall)} short.\n")
+  }
 
   unfunded = unfunded_critical(plan).size
   if unfunded > 0 {
