@@ -22,7 +22,7 @@ That prints [example/forecast.txt](example/forecast.txt), which begins:
     Spent 74,625.00 of 120,000.00 on 3 renewals. Backlog: 170,000.00 for 2 assets.
     WARNING: 1 safety-critical asset unfunded in 2027.
 
-It exits with 0 for any finished forecast, even one with warnings, 1 for a bad file or costs too
+It exits with 0 for any finished forecast, even one with warnings, 1 for a bad file or sums too
 large to count, 2 for a bad command line, and 3 if the report couldn't be written.
 
 ## What you supply
@@ -46,10 +46,37 @@ refused, even if that column isn't used.
 2. The jobs are ranked: safety-critical first, then the worst condition, the longest wait, the lowest
    cost and the id.
 3. Going down that list, each job is funded in full if the money that's left covers it. One that
-   doesn't fit is deferred, and doesn't hold up those below it. Leftover money doesn't roll over.
+   doesn't fit is deferred, and doesn't hold up those below it. Without a reserve, leftover money
+   doesn't roll over.
 4. Renewed assets go back to 100. Then every asset, renewed or not, takes a year's decline.
 
 The backlog is what all the year's unfunded work would cost in that year, safety-critical or not.
+
+## Saving up in a reserve
+A reserve lets a park save for safety work that costs more than one budget. `--reserve AMOUNT` turns
+it on and gives its opening balance, which may be 0. `--reserve-cap AMOUNT` limits what a year may
+carry out, and by default nothing does. The opening balance can't be above the cap.
+
+- A year's funds are its budget plus the reserve that it brings in. What it doesn't spend is carried
+  out, up to the cap, and the rest lapses. The reserve earns nothing, and the cap doesn't inflate.
+- The *shortfall* is what all of next year's safety-critical jobs would cost, less next year's budget,
+  less what would be carried out, and never below 0. It's reckoned as if nothing more were renewed
+  this year, at next year's conditions and prices, and includes assets that aren't due yet. The last
+  year has none.
+- In step 3, a safety-critical job is funded if the funds that are left cover it. A routine job has to
+  fit too, and is held back, as `deferred (saving)`, if funding it would make the shortfall larger
+  than it is at that job's turn. So routine work may use money that would lapse anyway, and a job goes
+  ahead if it spares next year at least its own cost. Each job is decided once.
+
+**The reserve looks only one year ahead.** It holds nothing back for a danger that's two or more years
+off, so routine work may spend money that a later year turns out to need.
+
+Each year then says what became of the reserve, and gives any shortfall that it ends with. The
+summary has columns for what's brought in, carried out and lapsed.
+
+    Spent 100.00 of 450.50 on 1 renewal. Backlog: 1,200.00 for 2 assets.
+    Reserve: 50.50 brought in, 300.00 carried out, 50.50 lapsed.
+    Safety work in 2028 will be 400.00 short.
 
 ## What's proved
 **Reading.** For files that are accepted:

@@ -12,6 +12,8 @@ import ./sheet { Mistake }
 
 // Forecasts which park assets each year's budget can renew, funding safety first.
 // Conditions run from 100 (new) down to 0.
+// With a reserve, unspent money is carried into the next year, and routine work is held back if it
+// would leave next year's safety work shorter of money. The reserve looks only one year ahead.
 data Options {
   assets: cli.File,      // CSV of id,type,quantity,condition and perhaps name
   budgets: cli.File,     // CSV of year,budget

@@ -138,6 +138,14 @@ test "a reserve's opening balance may be anything from 0 up to its cap" with sce
   })
 }
 
+test "the help explains the reserve" with scenarios {
+  with_tool(() => {
+    help = run_command("--help").stdout
+    expect help.contains("--reserve AMOUNT") and help.contains("--reserve-cap AMOUNT")
+    expect help.contains("looks only one year ahead")
+  })
+}
+
 test "a bad reserve exits with 2, and names its option" with scenarios {
   (options, message) = each(
     ("--reserve-cap 300", "--reserve-cap needs --reserve"),
