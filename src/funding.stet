@@ -63,9 +63,9 @@ spec fn critical_cents(jobs: [Job]) -> Int {
   jobs.sum(job => if job.urgency is :critical { job.cost.units } else { 0 })
 }
 
-// What these jobs cost, leaving out those that `job` outranks.
-spec fn cents_ahead_of(job: Job, jobs: [Job]) -> Int {
-  jobs.sum(other => if outranks(job, other) { 0 } else { other.cost.units })
+// These jobs, leaving out those that `job` outranks.
+pub spec fn ahead_of(job: Job, jobs: [Job]) -> [Job] {
+  jobs.filter(other => not outranks(job, other))
 }
 
 // What renewing this job's asset takes off the cost of next year's safety work.
@@ -73,11 +73,14 @@ pub spec fn spared_cents(job: Job, outlook: Outlook) -> Int {
   if job.asset < outlook.spared.size { outlook.spared[job.asset].value() } else { 0 }
 }
 
+pub spec fn gap_after(jobs: [Job], outlook: Outlook) -> Int {
+  outlook.gap.value() - jobs.sum(job => spared_cents(job, outlook))
+}
+
 // Next year's shortfall, if just these jobs are paid for.
 pub spec fn shortfall_after(jobs: [Job], funds: Money, outlook: Outlook?) -> Int {
   next = outlook else return 0
-  gap = next.gap.value() - jobs.sum(job => spared_cents(job, next))
-  shortfall_cents(gap, funds.units - cents(jobs), next.cap)
+  shortfall_cents(gap_after(jobs, next), funds.units - cents(jobs), next.cap)
 }
 
 // Whether it's a routine job that would make next year's shortfall larger than `earlier` leave it.
@@ -94,7 +97,7 @@ spec fn waits_rightly(
   funds: Money,
   outlook: Outlook?,
 ) -> Bool {
-  earlier = renewed.filter(other => not outranks(job, other))
+  earlier = ahead_of(job, renewed)
   is_held_back == (job.cost.units <= funds.units - cents(earlier))
     and if is_held_back { harms_next_year(job, earlier, funds, outlook) }
 }
@@ -143,19 +146,28 @@ pub fn fund(jobs: [Job], funds: Money, outlook: Outlook? = none) -> Plan {
         and every decided in deferred { not outranks(queue[waiting], decided) }
     }
 
-    invariant every waiting in at..queue.size {
-      cents_ahead_of(queue[waiting], renewed) == cents(renewed)
+    invariant is_held_back.size == deferred.size
+    invariant every place, left in deferred {
+      waits_rightly(left, is_held_back[place], renewed, funds, outlook)
     }
 
+    invariant every place, left in deferred { is_held_back[place] or left.cost > unspent }
     invariant every left in deferred {
-      left.cost.units > funds.units - cents_ahead_of(left, renewed)
+      if left.urgency is :critical { left.cost.units > funds.units - critical_cents(renewed) }
     }
+
+    invariant every place, chosen in renewed {
+      not harms_next_year(chosen, renewed[..place], funds, outlook)
+    }
+
+    invariant gap.value() == if outlook is some(next) { gap_after(renewed, next) } else { 0 }
 
     // While critical jobs are being decided, nothing has been spent on routine ones.
     invariant if at < queue.size and queue[at].urgency is :critical {
       critical_cents(renewed) == cents(renewed)
     }
 
+    prove ahead_of(job, renewed) == renewed
     fits = job.cost <= unspent
     var goes_ahead = fits
     if fits and outlook is some(Outlook { spared, cap, .. }) {
