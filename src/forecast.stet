@@ -3,9 +3,12 @@
 import ./assets { Asset, Condition, new_condition }
 import ./funding { Job, Plan, cents, fund }
 import ./money { Amount, Money, is_too_much }
-import ./outlook { look_ahead }
+import ./outlook {
+  NextYear, is_outlook, look_ahead, next_safety_cents, outlook_is_true, safety_cents,
+  safety_cents_after, true_shortfall, are_separate,
+}
 import ./prices { Inflation, PriceIndex }
-import ./reserve { Movement, Outlook, Reserve, carried, carried_cents }
+import ./reserve { Movement, Reserve, carried, carried_cents }
 
 pub type CalendarYear = Int where 1 <= it <= 9999
 
@@ -24,6 +27,7 @@ pub data Year {
   backlog: Money,
   reserve: Movement?,  // This is none in a forecast with no reserve.
   shortfall: Money,    // This is next year's, and is 0 with no reserve and in the last year.
+  next: ProofOnly<NextYear?>,
 }
 
 // A price, a backlog or the shortfall for this year is more than Money can hold.
@@ -121,6 +125,45 @@ spec fn is_balanced(year: Year, reserve: Reserve?) -> Bool {
     and carried_out.units == carried_cents(year.plan.unspent.units, cap)
 }
 
+// Whether the plan looked ahead to `year.next`, if there's one, and the shortfall is the true one.
+spec fn looks_ahead(year: Year, assets: [Asset]) -> Bool {
+  next = year.next else return year.plan.outlook is none and year.shortfall == 0
+  year.plan.outlook is some(outlook)
+    and is_outlook(outlook, assets, year.states, next)
+    and year.shortfall.units
+      == true_shortfall(assets, year.states, year.plan.renewed, year.plan.funds, next)
+}
+
+proof fn safety_is_within_worst_case(
+  assets: [Asset],
+  states: [State],
+  jobs: [Job],
+  prices: PriceIndex,
+) {
+  require states.size == assets.size
+  claim next_safety_cents(assets, states, jobs, prices) <= worst_case_cents(assets, prices)
+
+  prove worst_case_cents(assets, prices)
+    == range_list(0, assets.size).sum(at => dearest_cents(assets[at], prices))
+}
+
+proof fn shortfall_is_true(assets: [Asset], states: [State], plan: Plan, next: NextYear?) {
+  require are_separate(plan.renewed, assets.size)
+  require if next is some(ahead) {
+    plan.outlook is some(outlook) and is_outlook(outlook, assets, states, ahead)
+  }
+
+  claim if next is some(ahead) {
+    plan.shortfall.value() == true_shortfall(assets, states, plan.renewed, plan.funds, ahead)
+      and plan.shortfall.value() <= worst_case_cents(assets, ahead.prices)
+  }
+
+  if next is some(ahead) and plan.outlook is some(outlook) {
+    outlook_is_true(outlook, assets, states, plan.renewed, plan.funds, ahead)
+    safety_is_within_worst_case(assets, states, plan.renewed, ahead.prices)
+  }
+}
+
 fn plan_year(
   assets: [Asset],
   take states: List<State>,
@@ -128,19 +171,25 @@ fn plan_year(
   budget: Money,
   take prices: PriceIndex,
   reserve: Reserve?,
-  outlook: Outlook?,
+  next: NextYear?,
 ) -> Year {
   claim if succeeds {
     result.number == number
       and result.states == states
       and result.budget == budget
+      and result.prices == prices
       and is_balanced(result, reserve)
+      and result.next == next
+      and looks_ahead(result, assets)
       and result.backlog.units == cents(result.plan.deferred)
       and is_assessment(result.jobs(), assets, states, number, prices)
   }
 
   claim if fails TooCostly(costly) {
-    costly.year == number and is_too_much(worst_case_cents(assets, prices))
+    (costly.year == number and is_too_much(worst_case_cents(assets, prices)))
+      or (costly.year == number + 1
+        and next is some(ahead)
+        and is_too_much(worst_case_cents(assets, ahead.prices)))
   }
 
   claim if fails TooRich(rich) {
@@ -150,15 +199,27 @@ fn plan_year(
   }
 
   funds = budget.checked_add(reserve?.balance else 0) else fail TooRich { year: number }
+  outlook = next.map(ahead => look_ahead(assets, states, ahead))
   plan = fund(assess(assets, states, number, prices), funds, outlook)
   backlog = total_cost(plan.deferred) else fail TooCostly { year: number }
+  proof shortfall_is_true(assets, states, plan, next)
   shortfall = Amount.units(plan.shortfall.to_int() else fail TooCostly { year: number + 1 })
   movement = reserve.map(opening => {
     carried_out = carried(plan.unspent, opening.cap)
     Movement { brought_in: opening.balance, carried_out, lapsed: plan.unspent - carried_out }
   })
 
-  Year { number, states, prices, budget, plan, backlog, reserve: movement, shortfall }
+  Year {
+    number,
+    states,
+    prices,
+    budget,
+    plan,
+    backlog,
+    reserve: movement,
+    shortfall,
+    next: proof_only(next),
+  }
 }
 
 pub spec fn Year.jobs(self) -> [Job] { @plan.renewed + @plan.deferred }
@@ -235,6 +296,22 @@ spec fn reserve_after(years: [Year], opening: Reserve?) -> Reserve? {
   Reserve { balance: (try years[years.size - 1].reserve).carried_out, cap: (try opening).cap }
 }
 
+// Whether a year with a reserve knows the next one's prices and budget, unless it's the last.
+spec fn is_next(
+  next: NextYear?,
+  elapsed: Int,
+  budgets: Budgets,
+  inflation: Inflation,
+  opening: Reserve?,
+) -> Bool {
+  has_next = opening is not none and 0 < elapsed + 1 < budgets.amounts.size
+  NextYear { prices, budget, cap } = next else return not has_next
+  has_next
+    and prices.is_after(elapsed + 1, inflation)
+    and budget == budgets.amounts[elapsed + 1]
+    and cap == opening?.cap
+}
+
 // Whether these are the first years of the forecast.
 pub spec fn is_forecast(
   years: [Year],
@@ -253,6 +330,8 @@ pub spec fn is_forecast(
         and is_balanced(year, reserve_after(years[..elapsed], opening))
         and year.backlog.units == cents(year.plan.deferred)
         and year.prices.is_after(elapsed, inflation)
+        and is_next(year.next, elapsed, budgets, inflation, opening)
+        and looks_ahead(year, assets)
     }
 }
 
@@ -291,6 +370,9 @@ pub fn forecast(
   for elapsed, budget in budgets.amounts {
     invariant years.size == elapsed and is_forecast(years, assets, budgets, inflation, opening)
     invariant reserve == reserve_after(years, opening)
+    invariant (reserve is none) == (opening is none)
+    invariant (reserve?.balance else 0).units
+      <= (opening?.balance else 0).units + budgets.amounts[..elapsed].sum(amount => amount.units)
 
     states = match years.last() {
       some(previous) => states_after(assets, previous)
@@ -298,15 +380,14 @@ pub fn forecast(
     }
 
     prices = PriceIndex.after(elapsed, inflation)
-    outlook: Outlook? = if opening is some(Reserve { cap, .. })
-        and elapsed + 1 < budgets.amounts.size {
-      next_prices = PriceIndex.after(elapsed + 1, inflation)
-      look_ahead(assets, states, next_prices, budgets.amounts[elapsed + 1], cap)
+    next: NextYear? = if opening is some(Reserve { cap, .. })
+        and budgets.amounts.get(elapsed + 1) is some(amount) {
+      NextYear { prices: PriceIndex.after(elapsed + 1, inflation), budget: amount, cap }
     } else {
       none
     }
 
-    year = plan_year(assets, states, budgets.first_year + elapsed, budget, prices, reserve, outlook)
+    year = plan_year(assets, states, budgets.first_year + elapsed, budget, prices, reserve, next)
     if year.reserve is some(movement) {
       reserve = Reserve { balance: movement.carried_out, cap: opening?.cap }
     }

@@ -3,9 +3,13 @@
 import big { Integer }
 import ./assets { Asset, Condition, new_condition }
 import ./forecast { State }
+import ./funding { Job, cents, gap_after, shortfall_after }
 import ./money { Money }
 import ./prices { PriceIndex }
-import ./reserve { Outlook }
+import ./reserve { Outlook, carried_cents }
+
+// What a year knows of the one after it. `cap` limits what can be carried into it.
+pub data NextYear { prices: PriceIndex, budget: Money, cap: Money? }
 
 // What the asset costs in this condition if that makes it safety-critical, and otherwise nothing.
 pub spec fn safety_cents(asset: Asset, condition: Condition, prices: PriceIndex) -> Int {
@@ -19,33 +23,140 @@ pub spec fn safety_cents(asset: Asset, condition: Condition, prices: PriceIndex)
   }
 }
 
+pub spec fn safety_cents_after(asset: Asset, condition: Condition, prices: PriceIndex) -> Int {
+  safety_cents(asset, asset.kind.worn(condition), prices)
+}
+
 // The asset's safety work next year, if this year's work leaves it in this condition.
 fn safety_cost_after(asset: Asset, condition: Condition, prices: PriceIndex) -> Integer {
-  claim result.value() == safety_cents(asset, asset.kind.worn(condition), prices)
+  claim result.value() == safety_cents_after(asset, condition, prices)
 
   worn = asset.kind.worn(condition)
   if asset.kind.urgency(worn) != :critical { return Integer.from_int(0) }
   prices.price_in_cents(asset.kind.band(worn).unit_cost, asset.quantity)
 }
 
-// `prices` and `budget` are next year's, and `states` are this year's.
-pub fn look_ahead(
+// What all of next year's safety work would cost, if just these jobs were done this year.
+pub spec fn next_safety_cents(
   assets: [Asset],
   states: [State],
+  jobs: [Job],
   prices: PriceIndex,
-  budget: Money,
-  cap: Money?,
-) -> Outlook {
-  require states.size == assets.size
+) -> Int {
+  if states.size != assets.size { return 0 }
+  range_list(0, assets.size).sum(at => {
+    is_renewed = jobs.any(job => job.asset == at)
+    safety_cents_after(
+      assets[at],
+      if is_renewed { new_condition } else { states[at].condition },
+      prices,
+    )
+  })
+}
 
-  var gap = Integer.from_int(-budget.units), spared = List<Integer>()
+// Whether this is the outlook for assets that begin this year in these states.
+pub spec fn is_outlook(outlook: Outlook, assets: [Asset], states: [State], next: NextYear) -> Bool {
+  outlook.spared.size == states.size == assets.size
+    and outlook.cap == next.cap
+    and outlook.gap.value()
+      == next_safety_cents(assets, states, [], next.prices) - next.budget.units
+    and every at, asset in assets {
+      outlook.spared[at].value()
+        == safety_cents_after(asset, states[at].condition, next.prices)
+          - safety_cents_after(asset, new_condition, next.prices)
+    }
+}
+
+pub fn look_ahead(assets: [Asset], states: [State], next: NextYear) -> Outlook {
+  require states.size == assets.size
+  claim is_outlook(result, assets, states, next)
+
+  var gap = Integer.from_int(-next.budget.units), spared = List<Integer>()
   for at, asset in assets {
-    if_left = safety_cost_after(asset, states[at].condition, prices)
+    invariant gap.value() + next.budget.units == range_list(0, at)
+      .sum(done => safety_cents_after(assets[done], states[done].condition, next.prices))
+    invariant spared.size == at and every done in 0..at {
+      spared[done].value()
+        == safety_cents_after(assets[done], states[done].condition, next.prices)
+          - safety_cents_after(assets[done], new_condition, next.prices)
+    }
+
+    if_left = safety_cost_after(asset, states[at].condition, next.prices)
     gap = gap.add(if_left)
 
     // A type may wear so fast that it's a danger again the year after its renewal.
-    spared.push(if_left.sub(safety_cost_after(asset, new_condition, prices)))
+    spared.push(if_left.sub(safety_cost_after(asset, new_condition, next.prices)))
   }
 
-  Outlook { gap, spared, cap }
+  Outlook { gap, spared, cap: next.cap }
+}
+
+pub spec fn job_count(jobs: [Job], at: Int) -> Int { jobs.count(job => job.asset == at) }
+
+// Whether these are jobs for different assets, out of this many.
+pub spec fn are_separate(jobs: [Job], count: Int) -> Bool {
+  every job in jobs { job.asset < count } and every at in 0..count { job_count(jobs, at) <= 1 }
+}
+
+// Next year's shortfall as README.md defines it, if just these jobs were paid for from `funds`.
+pub spec fn true_shortfall(
+  assets: [Asset],
+  states: [State],
+  jobs: [Job],
+  funds: Money,
+  next: NextYear,
+) -> Int {
+  cost = next_safety_cents(assets, states, jobs, next.prices)
+  max(cost - next.budget.units - carried_cents(funds.units - cents(jobs), next.cap), 0)
+}
+
+// Taking each job's share off the gap gives the same shortfall as going through the park afresh.
+pub proof fn outlook_is_true(
+  outlook: Outlook,
+  assets: [Asset],
+  states: [State],
+  jobs: [Job],
+  funds: Money,
+  next: NextYear,
+) {
+  require is_outlook(outlook, assets, states, next) and are_separate(jobs, assets.size)
+  claim shortfall_after(jobs, funds, outlook) == true_shortfall(assets, states, jobs, funds, next)
+
+  gap_is_true(outlook, assets, states, jobs, next)
+}
+
+proof fn gap_is_true(
+  outlook: Outlook,
+  assets: [Asset],
+  states: [State],
+  jobs: [Job],
+  next: NextYear,
+) {
+  require is_outlook(outlook, assets, states, next) and are_separate(jobs, assets.size)
+  claim gap_after(jobs, outlook)
+    == next_safety_cents(assets, states, jobs, next.prices) - next.budget.units
+  decreases jobs.size
+
+  if jobs.last() is some(last) {
+    spec earlier = jobs[..jobs.size - 1]
+    prove jobs == earlier + [last]
+    gap_is_true(outlook, assets, states, earlier, next)
+    prove job_count(jobs, last.asset) <= 1
+    prove job_count(earlier, last.asset) == 0
+    prove not earlier.any(job => job.asset == last.asset)
+    sum_differs_at(
+      range_list(0, assets.size),
+      last.asset,
+      at => safety_cents_after(
+        assets[at],
+        if jobs.any(job => job.asset == at) { new_condition } else { states[at].condition },
+        next.prices,
+      ),
+      at => safety_cents_after(
+        assets[at],
+        if earlier.any(job => job.asset == at) { new_condition } else { states[at].condition },
+        next.prices,
+      ),
+    )
+  }
 }
