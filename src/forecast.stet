@@ -1,13 +1,15 @@
 // Runs the years in turn: assess every asset, fund what fits, renew it, and let a year's wear pass.
 
+part saving
+
 import ./assets { Asset, Condition, new_condition }
-import ./funding { Job, Plan, cents, fund }
+import ./funding { Job, Plan, ahead_of, cents, critical_cents, fund, safety_waits_only_for_money }
 import ./money { Amount, Money, is_too_much }
 import ./outlook {
-  NextYear, is_outlook, look_ahead, next_safety_cents, outlook_is_true, safety_cents,
-  safety_cents_after, true_shortfall, are_separate,
+  NextYear, are_separate, is_outlook, job_count, look_ahead, next_safety_cents, outlook_is_true,
+  safety_cents, true_shortfall,
 }
-import ./prices { Inflation, PriceIndex }
+import ./prices { Inflation, PriceIndex, same_year_same_prices }
 import ./reserve { Movement, Reserve, carried, carried_cents }
 
 pub type CalendarYear = Int where 1 <= it <= 9999
@@ -42,6 +44,7 @@ spec fn is_job_for(job: Job, asset: Asset, state: State, year: Int, prices: Pric
     and asset.kind.urgency(state.condition) == job.urgency
     and job.due_since == (state.deferred_since else year)
     and prices.is_price(job.cost, asset.kind.band(state.condition).unit_cost, asset.quantity)
+    and job.cost.units == prices.cents(asset.kind.band(state.condition).unit_cost, asset.quantity)
 }
 
 // Whether there's one job for each asset that's due, and no other.

@@ -59,7 +59,7 @@ pub type Plan {
 
 pub spec fn cents(jobs: [Job]) -> Int { jobs.sum(job => job.cost.units) }
 
-spec fn critical_cents(jobs: [Job]) -> Int {
+pub spec fn critical_cents(jobs: [Job]) -> Int {
   jobs.sum(job => if job.urgency is :critical { job.cost.units } else { 0 })
 }
 
@@ -214,4 +214,10 @@ pub proof fn worse_is_not_passed_over(plan: Plan, at: Size, chosen: Job) {
 pub proof fn only_routine_work_is_held_back(plan: Plan, at: Size) {
   require at < plan.deferred.size and plan.is_held_back[at]
   claim plan.deferred[at].urgency is :routine and plan.outlook is not none
+}
+
+// Safety work goes unfunded exactly when the funds can't pay for all of it.
+pub proof fn safety_waits_only_for_money(plan: Plan) {
+  claim plan.deferred.any(job => job.urgency is :critical)
+    == (critical_cents(plan.renewed + plan.deferred) > plan.funds.units)
 }

@@ -66,3 +66,11 @@ pub fn PriceIndex.price(self, unit_cost: Money, quantity: Quantity) -> Money? {
 
   Amount.units(try @price_in_cents(unit_cost, quantity).to_int())
 }
+
+pub proof fn same_year_same_prices(a: PriceIndex, b: PriceIndex, years: Int, inflation: Inflation) {
+  require a.is_after(years, inflation) and b.is_after(years, inflation)
+  claim a == b
+
+  a.numerator.equals_by_value(b.numerator)
+  a.denominator.equals_by_value(b.denominator)
+}

@@ -100,6 +100,18 @@ pub fn year_section(assets: [Asset], year: Year) -> Text {
     )
   }
 
+  // After the reserve's line comes the shortfall, if there's one, and then only the warning.
+  claim if year.reserve is some(movement) {
+    short = "Safety work in {year.number + 1} will be {money_text(year.shortfall)} short.\n"
+    warning = "WARNING: {dangers.with_noun("safety-critical asset")} unfunded in {year.number}.\n"
+    result.ends_with(
+      reserve_line(movement)
+        + (if year.shortfall > 0 { short } else { "" })
+        + (if dangers > 0 { warning } else { "" })
+        + "\n"
+    )
+  }
+
   plan = year.plan
   var text = "== {year.number} ==\n{job_table(assets, plan)}\n"
   text.add("Spent {money_text(plan.spent())} of {money_text(plan.funds)}")
