@@ -75,11 +75,6 @@ pub fn look_ahead(assets: [Asset], states: [State], next: NextYear) -> Outlook {
   for at, asset in assets {
     invariant gap.value() + next.budget.units == range_list(0, at)
       .sum(done => safety_cents_after(assets[done], states[done].condition, next.prices))
-    invariant spared.size == at and every done in 0..at {
-      spared[done].value()
-        == safety_cents_after(assets[done], states[done].condition, next.prices)
-          - safety_cents_after(assets[done], new_condition, next.prices)
-    }
 
     if_left = safety_cost_after(asset, states[at].condition, next.prices)
     gap = gap.add(if_left)
@@ -139,9 +134,7 @@ proof fn gap_is_true(
 
   if jobs.last() is some(last) {
     spec earlier = jobs[..jobs.size - 1]
-    prove jobs == earlier + [last]
     gap_is_true(outlook, assets, states, earlier, next)
-    prove job_count(jobs, last.asset) <= 1
     prove job_count(earlier, last.asset) == 0
     prove not earlier.any(job => job.asset == last.asset)
     sum_differs_at(

@@ -116,10 +116,7 @@ pub proof fn shortfall_comes_true(
   if elapsed + 1 < years.size and years[elapsed].next is some(next) {
     spec year = years[elapsed]
     spec after = years[elapsed + 1]
-    prove after.plan.funds.units
-      == next.budget.units + carried_cents(year.plan.unspent.units, next.cap)
     same_year_same_prices(after.prices, next.prices, elapsed + 1, inflation)
-    prove leads_to(assets, year, after.states)
     safety_work_comes_as_foreseen(assets, year, after)
     safety_waits_only_for_money(after.plan)
   }
@@ -151,10 +148,7 @@ proof fn sum_by_asset(jobs: [Job], amounts: [Int]) {
 
   if jobs.last() is some(last) {
     spec earlier = jobs[..jobs.size - 1]
-    prove jobs == earlier + [last]
     sum_by_asset(earlier, amounts)
-    prove job_count(jobs, last.asset) <= 1
-    prove job_count(earlier, last.asset) == 0
     sum_differs_at(
       range_list(0, amounts.size),
       last.asset,
