@@ -59,17 +59,17 @@ carry out, and by default nothing does. The opening balance can't be above the c
 
 - A year's funds are its budget plus the reserve that it brings in. What it doesn't spend is carried
   out, up to the cap, and the rest lapses. The reserve earns nothing, and the cap doesn't inflate.
-- The *shortfall* is what all of next year's safety-critical jobs would cost, less next year's budget,
-  less what would be carried out, and never below 0. It's reckoned as if nothing more were renewed
-  this year, at next year's conditions and prices, and includes assets that aren't due yet. The last
-  year has none.
-- In step 3, a safety-critical job is funded if the funds that are left cover it. A routine job has to
-  fit too, and is held back, as `deferred (saving)`, if funding it would make the shortfall larger
-  than it is at that job's turn. So routine work may use money that would lapse anyway, and a job goes
-  ahead if it spares next year at least its own cost. Each job is decided once.
+- The *shortfall* is what all of next year's safety-critical jobs would cost, less next year's
+  budget, less what would be carried out, and never below 0. It's reckoned as if nothing more were
+  renewed this year, at next year's conditions and prices, and includes assets that aren't due yet.
+  The last year has none.
+- In step 3, a safety-critical job is funded if the funds that are left cover it. A routine job has
+  to fit too, and is held back, as `deferred (saving)`, if funding it would make the shortfall
+  larger than it is at that job's turn. So routine work may use money that would lapse anyway, and a
+  job goes ahead if it spares next year at least its own cost. Each job is decided once.
 
-**The reserve looks only one year ahead.** It holds nothing back for a danger that's two or more years
-off, so routine work may spend money that a later year turns out to need.
+**The reserve looks only one year ahead.** It holds nothing back for a danger that's two or more
+years off, so routine work may spend money that a later year turns out to need.
 
 Each year then says what became of the reserve, and gives any shortfall that it ends with. The
 summary has columns for what's brought in, carried out and lapsed.
@@ -87,21 +87,22 @@ summary has columns for what's brought in, carried out and lapsed.
 - Each type has the thresholds in its row and just its own rows of conditions, and each year has the
   budget in its row.
 - Each of those is read from the whole of the file that its option names. The forecast is made from
-  those types, assets and budgets, at the inflation that was given.
+  those types, assets and budgets, with the inflation, reserve and cap that were given.
 
 What counts as a row, a cell, a number or the same name is left to Stet's libraries, and so is
 reading the command line.
 
 **The forecast.**
 - It always ends, and it's refused only if, in the year that's named, renewing every asset at its
-  dearest would cost more than about 92 quadrillion. It can't crash, short of running out of memory
-  or stack.
-- No year spends more than its budget.
-- Jobs are ranked as in step 2, and each is funded if and only if it fits when its turn comes. So
-  nothing is deferred that the year's unspent money could pay for, and an asset is never passed over
-  for one that's no more of a danger, in better condition and no cheaper.
-- A safety-critical job goes unfunded only if the budget, less the safety-critical work that was
-  funded, can't cover it. So routine work never takes money that could have paid for it.
+  dearest would cost more than about 92 quadrillion, or a reserve's opening balance and the budgets
+  so far add up to more than that. It can't crash, short of running out of memory or stack.
+- No year spends more than its funds, which are its budget and any reserve that it brings in.
+- Jobs are ranked as in step 2, and each is funded if and only if it fits when its turn comes and
+  isn't held back. So unless it's held back, nothing is deferred that the year's unspent money could
+  pay for, and an asset is never passed over for one that's no more of a danger, in better condition
+  and no cheaper. Without a reserve, nothing is held back.
+- A safety-critical job goes unfunded only if the funds, less the safety-critical work that was
+  funded, can't cover it. So routine work never takes money that could have paid for it that year.
 - Each year, every asset that's due is either renewed or deferred, exactly once, and no other is.
   Whether it's safety-critical follows from that year's condition, and its price is as in step 1.
   The backlog is the sum of the deferred prices.
@@ -111,11 +112,20 @@ reading the command line.
   safety-critical if it was before.
 - "Due since" is the year in which a job's unbroken wait began.
 
+**The reserve.**
+- No cent appears or vanishes. A year's funds equal what's spent, carried out and lapsed. It carries
+  out all that's unspent, up to the cap, and the next year brings in just that.
+- The shortfall is as it's defined above. Routine work never makes it larger, and a job that fits at
+  its turn is held back only if it's routine and would.
+- A year has a shortfall exactly when the next year leaves safety-critical work unfunded. It's just
+  what that year's funds lack to pay for all of its safety-critical work.
+
 **The report.** If it's written in full:
 - It has each year's section in order, and then the summary, which ends with the closing list.
 - A year's table has one row for each job, with its asset's id and its cost. The row says UNFUNDED
   SAFETY if and only if the job is safety-critical and deferred, and the year then ends with a
-  warning that counts those rows.
+  warning that counts those rows. It says "deferred (saving)" if and only if the job was held back.
+- With a reserve, the reserve's line is followed by the shortfall if and only if the year has one.
 - The closing list covers every year in which an asset is safety-critical and unfunded, and no other.
   "Renewed in 2030" means that 2030's plan renews that asset. "STILL UNFUNDED" means that it's in the
   last year's backlog, at the cost that's shown.
@@ -130,11 +140,14 @@ there to standard output. They don't look inside that call, or at how an amount 
 - That the order of the rows in the other three files makes no difference, nor the order of the
   columns. Generated parks are written to untidy, shuffled files, and run through the command.
 - The rest of the report: its layout, the types, names, conditions and "due since" years as they're
-  printed, each year's line of totals and the summary table. Also that the closing list gives each
-  danger only once, and the exit codes.
-- That a forecast isn't refused for a vast price that never comes up.
+  printed, each year's line of totals, the amounts in the reserve's line, and the summary table.
+  Also that the closing list gives each danger only once, and the exit codes.
+- That a bad reserve or cap is refused, and its option is named.
+- That a forecast isn't refused for a vast price that never comes up, or for vast budgets that a cap
+  keeps from piling up.
 - That reading the files and printing the report never crash.
-- Size: 50,000 assets over 30 years are forecast, and each year's rows add up to its totals. That
-  takes a second or two, but no test holds it to a time.
+- Size: 50,000 assets over 30 years are forecast, with and without a reserve, and each year's rows
+  add up to its totals. That takes a second or two, but no test holds it to a time.
 
-Whole forecasts are also compared with a separate plain model, on generated parks.
+Whole forecasts are also compared with a separate plain model, on generated parks, with and without
+a reserve.
