@@ -1,7 +1,12 @@
 # Notes
 
 ## Open questions about the spec
-None.
+- Should a promised routine job go ahead of a safety-critical job that isn't promised? The ticket
+  puts it ahead of "the jobs that aren't promised, whatever their condition, wait or cost", and
+  doesn't mention safety. But SPEC.md gives safety first claim on the money, and rule 2 forbids it.
+  So it doesn't: a promise moves a job to the front of the safety-critical jobs if it's one of them,
+  and otherwise to the front of the routine ones. The tables list the jobs in that order too, even
+  in a year that can pay for both.
 
 ## Rules that must always hold
 1. No year spends more than its funds: its budget, plus what it brought in if there's a reserve. No
@@ -19,9 +24,15 @@ None.
 8. Every row of the inventory is forecast as it's written, or else the file is refused.
 9. With a reserve, a year reports a shortfall exactly when the next year leaves safety-critical work
    unfunded.
+10. An inventory with no `promised` column, or with no `yes` in it, gets just the report that it
+    would if there were no such thing as a promise.
+11. A promise lasts until that asset's first renewal, however long that takes, and counts for nothing
+    afterward.
 
 ## Other rules that a user would notice
 - Without a reserve, routine work may use money that's too little for an unfunded safety job.
+- With a reserve, a promised routine job is held back like any other if it would make next year's
+  shortfall larger. It's still promised the next year.
 - Deferred work is priced afresh, even if that's cheaper, as it can be with negative inflation or a
   table in which a worse condition costs less.
 - The shortfall counts an asset that's renewed this year if a year's wear makes it safety-critical
