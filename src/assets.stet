@@ -68,5 +68,6 @@ pub data Asset {
   name: Text,
   kind: Frozen<AssetType>,
   quantity: Quantity,
-  condition: Condition,  // This is its condition in the first budget year.
+  condition: Condition,       // This is its condition in the first budget year.
+  is_promised: Bool = false,  // This is whether its first renewal has been promised.
 }

@@ -189,6 +189,15 @@ pub fn read_conditions(text: Str, types: Map<Text, Thresholds>) -> Map<Text, Fro
   complete
 }
 
+// A blank means no, and so does an inventory without the column.
+fn parse_promised(cell: Str) -> Bool? {
+  match cell.lower_ascii() {
+    "yes" => true
+    "no" | "" => false
+    else => none
+  }
+}
+
 // Whether the asset is just what this row of the inventory says.
 spec fn is_asset_in(
   asset: Asset,
@@ -196,12 +205,14 @@ spec fn is_asset_in(
   cells: Cells,
   types: Map<Text, Frozen<AssetType>>,
 ) -> Bool {
+  promised = written(names, cells, "promised").lower_ascii()
   asset.id == written(names, cells, "id")
     and asset.name == written(names, cells, "name")
     and name_key(written(names, cells, "type")) returns _
     and types.get(name_key(written(names, cells, "type"))) == asset.kind
     and Measure.read(written(names, cells, "quantity")) == asset.quantity
     and Points.read(written(names, cells, "condition")) == asset.condition
+    and if asset.is_promised { promised == "yes" } else { promised == "no" or promised == "" }
 }
 
 // Whether their ids differ by more than case, so that one asset isn't being counted twice.
@@ -268,7 +279,8 @@ pub fn read_assets(text: Str, types: Map<Text, Frozen<AssetType>>) -> List<Asset
     expected = "a number above 0, with at most 2 decimal places"
     quantity = row.parsed("quantity", expected, cell => Quantity.of(try Measure.read(cell)))
     condition = read_condition(row, "condition")
-    assets.push(Asset { id, name: row.cell("name"), kind, quantity, condition })
+    is_promised = row.parsed("promised", "yes, no or blank", parse_promised)
+    assets.push(Asset { id, name: row.cell("name"), kind, quantity, condition, is_promised })
   }
 
   assets.sort_by(asset => asset.id[..])

@@ -35,6 +35,25 @@ test "an asset may have a name" {
   expect read_assets(text, types(condition_rows))[0].name == "By the pond"
 }
 
+fn is_promised(cell: Str) -> Bool {
+  text = "id,type,quantity,condition,Promised\nB1,bench,1,100,{cell}"
+  read_assets(text, types(condition_rows))[0].is_promised
+}
+
+test "an asset is promised only if its cell says yes" {
+  expect ["yes", "YES", " Yes ", "\u{a0}yEs\t"].all(is_promised)
+  expect not ["no", "NO", " No ", "", "  "].any(is_promised)
+  expect not inventory("B1,bench,1,100")[0].is_promised
+}
+
+test "any other word for a promise is refused" {
+  cell = each("Maybe", "y", "n", "true", "1", "0", "y es", "yes please", "none", "-")
+  expect is_promised(cell) fails Mistake {
+    line: 2,
+    message: "promised must be yes, no or blank, not \"{cell}\"",
+  }
+}
+
 test "a bad asset is refused" {
   expect inventory("B1,bench,1,50\nb1,bench,1,60") fails Mistake {
     line: 3,
