@@ -12,11 +12,13 @@ pub data Job {
   urgency: Urgency,
   due_since: Int,  // This is the year in which the job first came up.
   cost: Money,
+  is_promised: Bool = false,
 }
 
 // Whether `a` has the better claim on the money. Each test only matters if those above it tie.
 spec fn outranks(a: Job, b: Job) -> Bool {
   if a.urgency != b.urgency { return a.urgency is :critical }
+  if a.is_promised != b.is_promised { return a.is_promised }
   if a.condition != b.condition { return a.condition < b.condition }
   if a.due_since != b.due_since { return a.due_since < b.due_since }
   if a.cost != b.cost { return a.cost < b.cost }
@@ -108,8 +110,8 @@ pub fn Plan.spent(self) -> Money {
   @funds - @unspent
 }
 
-// Puts safety first, then the worst condition, the longest wait, the lowest cost and the earliest
-// in the inventory.
+// Puts safety first, then promises, the worst condition, the longest wait, the lowest cost and the
+// earliest in the inventory.
 fn ranked(jobs: [Job]) -> List<Job> {
   claim is_permutation(result, jobs) and is_in_rank_order(result)
   claim every i in 0..result.size {
@@ -118,9 +120,10 @@ fn ranked(jobs: [Job]) -> List<Job> {
     }
   }
 
-  jobs.sorted_by(
-    job => (job.urgency is :routine, job.condition, job.due_since, job.cost, job.asset)
-  )
+  jobs.sorted_by(job => {
+    is_routine = job.urgency is :routine
+    (is_routine, not job.is_promised, job.condition, job.due_since, job.cost, job.asset)
+  })
 }
 
 // Goes down the ranking and funds each job that still fits. A job is never partly funded. Given an
@@ -198,7 +201,7 @@ pub fn fund(jobs: [Job], funds: Money, outlook: Outlook? = none) -> Plan {
 }
 
 // Unless it's held back, an asset is never left for one that's no more of a danger, in better
-// condition and no cheaper.
+// condition and no cheaper. Only a promise can excuse that, and only between equally urgent jobs.
 pub proof fn worse_is_not_passed_over(plan: Plan, at: Size, chosen: Job) {
   require at < plan.deferred.size and not plan.is_held_back[at] and plan.renewed.has(chosen)
 
@@ -206,6 +209,7 @@ pub proof fn worse_is_not_passed_over(plan: Plan, at: Size, chosen: Job) {
 
   require left.urgency is :critical or chosen.urgency is :routine
   require left.condition < chosen.condition
+  require left.urgency != chosen.urgency or left.is_promised or not chosen.is_promised
 
   claim chosen.cost < left.cost
 }

@@ -4,6 +4,8 @@ fn routine(asset: Size, cost: Money) -> Job {
 
 fn critical(asset: Size, cost: Money) -> Job { Job { ..routine(asset, cost), urgency: :critical } }
 
+fn promised(job: Job) -> Job { Job { ..job, is_promised: true } }
+
 fn renewed_assets(jobs: [Job], budget: Money) -> List<Size> {
   fund(jobs, budget).renewed.map(job => job.asset)
 }
@@ -22,6 +24,25 @@ test "equally urgent jobs go by condition, then wait, then cost, then position" 
     Job { ..routine(4, 40), condition: 29.99 },
   ]
   expect renewed_assets(jobs, 1000) == [4, 3, 2, 0, 1]
+  expect renewed_assets(jobs.map(promised), 1000) == [4, 3, 2, 0, 1]
+}
+
+test "a promised job comes before one that's as urgent, worse, older and cheaper" {
+  urgency = each(Urgency.all)
+  worse = Job { ..routine(0, 10), urgency, condition: 0, due_since: 2020 }
+  expect renewed_assets([worse, promised(Job { ..routine(1, 100), urgency })], 100) == [1]
+}
+
+test "safety comes before promised routine work" {
+  jobs = [promised(routine(0, 10)), critical(1, 100)]
+  expect renewed_assets(jobs, 100) == [1]
+  expect renewed_assets(jobs, 110) == [1, 0]
+}
+
+test "a promised job that doesn't fit is deferred, and doesn't hold up those below it" {
+  plan = fund([routine(0, 60), routine(1, 50), promised(routine(2, 100.01))], 100)
+  expect plan.renewed.map(job => job.asset) == [1]
+  expect plan.deferred.map(job => job.asset) == [2, 0]
 }
 
 test "a job that doesn't fit doesn't hold up those below it" {
@@ -64,6 +85,13 @@ test "routine work is held back if next year's safety work needs the money" {
 
   exact = fund([routine(0, 40), routine(1, 70)], 100, looking_ahead(60, [0, 0]))
   expect exact.renewed == [routine(0, 40)] and exact.is_held_back == [false]
+}
+
+test "a promised routine job is held back like any other, but has first call on what's spare" {
+  jobs = [routine(0, 10), promised(routine(1, 40)), promised(routine(2, 50))]
+  plan = fund(jobs, 100, looking_ahead(60, [0, 0, 0]))
+  expect plan.renewed == [jobs[1]]
+  expect plan.deferred == [jobs[2], jobs[0]] and plan.is_held_back == [true, true]
 }
 
 test "safety work goes ahead, whatever it leaves for next year" {
