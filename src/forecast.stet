@@ -18,7 +18,8 @@ pub type CalendarYear = Int where 1 <= it <= 9999
 pub data Budgets { first_year: CalendarYear, amounts: List<Money> }
 
 // An asset at the start of a year. `deferred_since` is none unless it's in last year's backlog.
-pub data State { condition: Condition, deferred_since: Int? = none }
+// `is_promised` is whether it has a promise that's still to be kept.
+pub data State { condition: Condition, deferred_since: Int? = none, is_promised: Bool }
 
 pub data Year {
   number: Int,
@@ -43,6 +44,7 @@ spec fn is_job_for(job: Job, asset: Asset, state: State, year: Int, prices: Pric
   job.condition == state.condition
     and asset.kind.urgency(state.condition) == job.urgency
     and job.due_since == (state.deferred_since else year)
+    and job.is_promised == state.is_promised
     and prices.is_price(job.cost, asset.kind.band(state.condition).unit_cost, asset.quantity)
     and job.cost.units == prices.cents(asset.kind.band(state.condition).unit_cost, asset.quantity)
 }
@@ -97,11 +99,12 @@ fn assess(assets: [Asset], states: [State], year: Int, prices: PriceIndex) -> Li
     invariant is_assessment(jobs, assets[..at], states[..at], year, prices)
     invariant cents(jobs) <= worst_case_cents(assets[..at], prices)
 
-    State { condition, deferred_since } = states[at]
+    State { condition, deferred_since, is_promised } = states[at]
     urgency = asset.kind.urgency(condition) else continue
     cost = prices.price(asset.kind.band(condition).unit_cost, asset.quantity)
       else fail TooCostly { year }
-    jobs.push(Job { asset: at, condition, urgency, due_since: deferred_since else year, cost })
+    due_since = deferred_since else year
+    jobs.push(Job { asset: at, condition, urgency, due_since, cost, is_promised })
   }
 
   jobs
@@ -234,6 +237,7 @@ spec fn leads_to(assets: [Asset], year: Year, next: [State]) -> Bool {
   next.size == assets.size == year.states.size and every at in 0..assets.size {
     start = if year.renews(at) { new_condition } else { year.states[at].condition }
     next[at].condition == assets[at].kind.worn(start)
+      and next[at].is_promised == (year.states[at].is_promised and not year.renews(at))
       and if year.defers(at) {
         next[at].deferred_since == (year.states[at].deferred_since else year.number)
       } else {
@@ -248,22 +252,24 @@ fn states_after(assets: [Asset], year: Year) -> List<State> {
   proved require is_assessment(year.jobs(), assets, year.states, year.number, year.prices)
   claim leads_to(assets, year, result)
 
-  var states = year.states.map(state => State { condition: state.condition })
+  var states = year.states.map(state => State { ..state, deferred_since: none })
   for done, job in year.plan.renewed {
     invariant states.size == assets.size and every at in 0..assets.size {
       is_renewed = year.plan.renewed[..done].any(each => each.asset == at)
       states[at].deferred_since is none
+        and states[at].is_promised == (year.states[at].is_promised and not is_renewed)
         and states[at].condition
           == if is_renewed { new_condition } else { year.states[at].condition }
     }
 
-    states[job.asset].condition = new_condition
+    states[job.asset] = State { condition: new_condition, is_promised: false }
   }
 
   spec renewed = states
   for done, job in year.plan.deferred {
     invariant states.size == assets.size and every at in 0..assets.size {
       states[at].condition == renewed[at].condition
+        and states[at].is_promised == renewed[at].is_promised
         and if year.plan.deferred[..done].any(each => each.asset == at) {
           states[at].deferred_since == (year.states[at].deferred_since else year.number)
         } else {
@@ -286,7 +292,10 @@ pub spec fn is_history(years: [Year], assets: [Asset]) -> Bool {
     year.number == years[0].number + elapsed
       and is_assessment(year.jobs(), assets, year.states, year.number, year.prices)
       and if elapsed == 0 {
-        every at in 0..assets.size { year.states[at] == State { condition: assets[at].condition } }
+        every at in 0..assets.size {
+          year.states[at]
+            == State { condition: assets[at].condition, is_promised: assets[at].is_promised }
+        }
       } else {
         leads_to(assets, years[elapsed - 1], year.states)
       }
@@ -379,7 +388,8 @@ pub fn forecast(
 
     states = match years.last() {
       some(previous) => states_after(assets, previous)
-      none => assets.map(asset => State { condition: asset.condition })
+      none =>
+        assets.map(asset => State { condition: asset.condition, is_promised: asset.is_promised })
     }
 
     prices = PriceIndex.after(elapsed, inflation)

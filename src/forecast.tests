@@ -20,6 +20,26 @@ test "a renewed asset wears from new, and comes due afresh" {
   expect years.map(year => year.plan.renewed.map(job => job.due_since)) == [[], [2027], [], [2030]]
 }
 
+test "a promise lasts until the first renewal, whether its asset is sound or waiting" {
+  memorial = Asset { ..asset("B1", bench(), 100), is_promised: true }
+  years = forecast([memorial], from_2027([100, 100, 0, 0, 100, 100, 100]), 0)
+  expect years.map(year => year.plan.deferred.map(job => job.is_promised))
+    == [[], [], [true], [true], [], [], []]
+  expect years.map(year => year.plan.renewed.map(job => job.is_promised))
+    == [[], [], [], [], [true], [], [false]]
+}
+
+test "a job that's held back is still promised the next year" {
+  assets = [
+    asset("B1", bench(), 0),
+    Asset { ..asset("B2", bench(), 30), is_promised: true },
+    asset("G1", AssetType { ..bench(), critical_at: 30 }, 60),
+  ]
+  years = forecast(assets, from_2027([100, 0, 100]), 0, Reserve { balance: 0 })
+  expect years[0].plan.is_held_back == [true, true]
+  expect years.map(year => year.plan.renewed.map(job => job.asset)) == [[], [2], [1]]
+}
+
 test "without a reserve, leftover money doesn't roll over" {
   years = forecast([asset("B1", bench(), 0)], from_2027([99, 99, 99]), 0)
   expect years.all(year => year.plan.renewed.is_empty() and year.backlog == 100)
@@ -108,10 +128,12 @@ data ModelAsset {
   poor_up_to: Tens,
   sound: (Few, Tens),  // the decline and the cost above `poor_up_to`
   poor: (Few, Tens),
+  is_promised: Bool,
 }
 
-// A job's place in the ranking: is routine, condition, due since, cents and position.
-type ModelJob = (Bool, Int, Int, Int, Int)
+// A job's place in the ranking: is routine, has no promise, condition, due since, cents and
+// position.
+type ModelJob = (Bool, Bool, Int, Int, Int, Int)
 
 // Thresholds have to be below new, so those of 10 stand for 0.
 fn below_new(tens: Tens) -> Int { tens % 10 * 10 }
@@ -168,12 +190,15 @@ fn model(park: ModelPark) -> List<ModelYear> {
       is_critical = item.is_critical(condition)
       if not is_critical and condition > below_new(item.due_at) { continue }
       price = item.price(condition, park.rate, elapsed)
-      due.push((not is_critical, condition, waiting.get(at) else (2027 + elapsed), price, at))
+      was_renewed = years.any(year => year.renewed.any(job => job.5 == at))
+      has_no_promise = was_renewed or not item.is_promised
+      since = waiting.get(at) else (2027 + elapsed)
+      due.push((not is_critical, has_no_promise, condition, since, price, at))
     }
 
     var left = budget * 100 + brought_in, year = ModelYear {}
     for job in due.sorted() {
-      (is_routine, _, _, price, at) = job
+      (is_routine, _, _, _, price, at) = job
       var if_renewed = copy conditions
       if_renewed[at] = 100
       if price > left {
@@ -197,7 +222,7 @@ fn model(park: ModelPark) -> List<ModelYear> {
 
     year.shortfall = park.shortfall(elapsed, conditions, left)
     brought_in = carried_out
-    waiting = Map.of(year.deferred, job => (job.4, job.2))
+    waiting = Map.of(year.deferred, job => (job.5, job.3))
     years.push(year)
     for at, item in park.items { conditions[at] = item.worn(conditions[at]) }
   }
@@ -217,11 +242,22 @@ fn ModelAsset.real(self) -> Asset {
     bands: [model_band(100, @sound), model_band(below_new(@poor_up_to), @poor)],
   }
 
-  Asset { ..asset("any", kind, Points(@condition * 10)), quantity: Measure(@quantity) }
+  Asset {
+    ..asset("any", kind, Points(@condition * 10)),
+    quantity: Measure(@quantity),
+    is_promised: @is_promised,
+  }
 }
 
 fn as_model(job: Job) -> ModelJob {
-  (job.urgency is :routine, job.condition.units / 100, job.due_since, job.cost.units, job.asset)
+  (
+    job.urgency is :routine,
+    not job.is_promised,
+    job.condition.units / 100,
+    job.due_since,
+    job.cost.units,
+    job.asset,
+  )
 }
 
 fn as_model_year(year: Year) -> ModelYear {
@@ -251,12 +287,22 @@ fn ModelPark.real_forecast(self) -> List<Year> {
   forecast(@items.map(item => item.real()), budgets, Percent(@rate), opening)
 }
 
+fn without_promises(items: [ModelAsset]) -> List<ModelAsset> {
+  items.map(item => ModelAsset { ..item, is_promised: false })
+}
+
 test "the forecast agrees with a plain model" (
   items: List<ModelAsset>,
   budgets: [Tens; 7],
   rate: ModelRate,
 ) {
-  park = ModelPark { items, budgets: budgets.map(budget => budget * 3), rate, reserve: none }
+  park = ModelPark {
+    items: each(items, without_promises(items)),
+    budgets: budgets.map(budget => budget * 3),
+    rate,
+    reserve: none,
+  }
+
   expect park.real_forecast().map(as_model_year) == model(park)
 }
 
@@ -269,7 +315,13 @@ test "with a reserve, it agrees with the model, and a shortfall foretells unfund
 ) {
   scale = each(1, 3)
   reserve = (balance, room.map(extra => balance + extra))
-  park = ModelPark { items, budgets: budgets.map(budget => budget * scale), rate, reserve }
+  park = ModelPark {
+    items: each(items, without_promises(items)),
+    budgets: budgets.map(budget => budget * scale),
+    rate,
+    reserve,
+  }
+
   years = park.real_forecast()
   expect years.map(as_model_year) == model(park)
   expect years.map(year => year.shortfall > 0)
