@@ -195,13 +195,18 @@ const park_conditions = """
   bench,100,5,100
   """
 
-// Expects this whole report for a park with the types above.
+// Expects this whole report for a park with the types above, and the same again if its inventory
+// has a `promised` column with no yes in it.
 fn expect_report(options: Str, assets: [Str], budgets: [Str], report_text: Str) {
   with_tool(() => {
     write_file("types.csv", park_types)
     write_file("wear.csv", park_conditions)
     write_file("assets.csv", "id,name,type,quantity,condition\n{assets.join("\n")}\n")
     write_file("budgets.csv", "year,budget\n{budgets.join("\n")}\n")
+    expect run_command("{files} {options}") == CommandResult { stdout: report_text }
+
+    rows = List.filled_by(assets.size, at => "{assets[at]},{["no", ""][at % 2]}\n")
+    write_file("assets.csv", "id,name,type,quantity,condition,promised\n{rows.join("")}")
     expect run_command("{files} {options}") == CommandResult { stdout: report_text }
   })
 }
@@ -480,6 +485,305 @@ test "there's no shortfall if next year's budget and the reserve cover its safet
   )
 }
 
+// Runs the command on benches and playgrounds, whose rows end with a `promised` cell.
+fn run_with_promises(
+  options: Str,
+  assets: [Str],
+  budgets: [Str],
+  bench_rows: Str = "bench,100,10,100",
+) -> CommandResult {
+  write_file("types.csv", "type,due_at,critical_at\nbench,40,never\nplayground,50,20\n")
+  write_file("wear.csv", "type,up_to,decline,cost\n{bench_rows}\nplayground,100,10,500\n")
+  write_file("assets.csv", "id,name,type,quantity,condition,promised\n{assets.join("\n")}\n")
+  write_file("budgets.csv", "year,budget\n{budgets.join("\n")}\n")
+  run_command("{files} {options}")
+}
+
+test "a promised bench goes ahead of one in worse condition" with scenarios {
+  expected = """
+    == 2027 ==
+    Status    Asset  Type   Condition  Due since    Cost  Name
+    renewed   B2     bench         40       2027  100.00  Memorial
+    deferred  B1     bench         10       2027  100.00  Pond
+
+    Spent 100.00 of 100.00 on 1 renewal. Backlog: 100.00 for 1 asset.
+
+    == 2028 ==
+    Status   Asset  Type   Condition  Due since    Cost  Name
+    renewed  B1     bench          0       2027  110.00  Pond
+
+    Spent 110.00 of 110.00 on 1 renewal. Backlog: 0.00 for 0 assets.
+
+    == Summary ==
+    Year  Budget   Spent  Unspent  Backlog  Renewed  Deferred  Unfunded safety
+    2027  100.00  100.00     0.00   100.00        1         1                0
+    2028  110.00  110.00     0.00     0.00        1         0                0
+
+    No safety-critical work goes unfunded.
+
+    """
+  with_tool(() => {
+    outcome = run_with_promises(
+      "--inflation 10",
+      ["B1,Pond,bench,1,10,", "B2,Memorial,bench,1,40,yes"],
+      ["2027,100", "2028,110"],
+    )
+    expect outcome == CommandResult { stdout: expected }
+  })
+}
+
+test "promised jobs keep their order among themselves, and so do the others" with scenarios {
+  expected = """
+    == 2027 ==
+    Status    Asset  Type   Condition  Due since    Cost  Name
+    renewed   B4     bench         20       2027  200.00  Hill
+    renewed   B3     bench         30       2027  100.00  Lawn
+    deferred  B2     bench         30       2027  200.00  Gate
+    deferred  B5     bench          0       2027  100.00  Wood
+    deferred  B1     bench          5       2027  100.00  Pond
+
+    Spent 300.00 of 300.00 on 2 renewals. Backlog: 400.00 for 3 assets.
+
+    == Summary ==
+    Year  Budget   Spent  Unspent  Backlog  Renewed  Deferred  Unfunded safety
+    2027  300.00  300.00     0.00   400.00        2         3                0
+
+    No safety-critical work goes unfunded.
+
+    """
+  with_tool(() => {
+    outcome = run_with_promises(
+      "--inflation 0",
+      [
+        "B1,Pond,bench,1,5,No",
+        "B2,Gate,bench,2,30, YES ",
+        "B3,Lawn,bench,1,30,yes",
+        "B4,Hill,bench,2,20,Yes",
+        "B5,Wood,bench,1,0,",
+      ],
+      ["2027,300"],
+    )
+    expect outcome == CommandResult { stdout: expected }
+  })
+}
+
+test "a promise doesn't make an asset due, and lasts until it is" with scenarios {
+  expected = """
+    == 2027 ==
+    Status    Asset  Type   Condition  Due since    Cost  Name
+    renewed   B1     bench         20       2027  100.00  Pond
+    deferred  B3     bench         30       2027  100.00  Gate
+
+    Spent 100.00 of 150.00 on 1 renewal. Backlog: 100.00 for 1 asset.
+
+    == 2028 ==
+    Status    Asset  Type   Condition  Due since    Cost  Name
+    renewed   B2     bench         40       2028  100.00  Memorial
+    deferred  B3     bench         20       2027  100.00  Gate
+
+    Spent 100.00 of 150.00 on 1 renewal. Backlog: 100.00 for 1 asset.
+
+    == Summary ==
+    Year  Budget   Spent  Unspent  Backlog  Renewed  Deferred  Unfunded safety
+    2027  150.00  100.00    50.00   100.00        1         1                0
+    2028  150.00  100.00    50.00   100.00        1         1                0
+
+    No safety-critical work goes unfunded.
+
+    """
+  with_tool(() => {
+    outcome = run_with_promises(
+      "--inflation 0",
+      ["B1,Pond,bench,1,20,no", "B2,Memorial,bench,1,50,yes", "B3,Gate,bench,1,30,no"],
+      ["2027,150", "2028,150"],
+    )
+    expect outcome == CommandResult { stdout: expected }
+  })
+}
+
+test "a promised job that doesn't fit is still promised the next year" with scenarios {
+  expected = """
+    == 2027 ==
+    Status    Asset  Type   Condition  Due since    Cost  Name
+    renewed   B1     bench         10       2027  100.00  Pond
+    deferred  B2     bench         40       2027  300.00  Bandstand
+    deferred  B3     bench         20       2027  100.00  Gate
+
+    Spent 100.00 of 150.00 on 1 renewal. Backlog: 400.00 for 2 assets.
+
+    == 2028 ==
+    Status    Asset  Type   Condition  Due since    Cost  Name
+    renewed   B2     bench         30       2027  300.00  Bandstand
+    deferred  B3     bench         10       2027  100.00  Gate
+
+    Spent 300.00 of 300.00 on 1 renewal. Backlog: 100.00 for 1 asset.
+
+    == Summary ==
+    Year  Budget   Spent  Unspent  Backlog  Renewed  Deferred  Unfunded safety
+    2027  150.00  100.00    50.00   400.00        1         2                0
+    2028  300.00  300.00     0.00   100.00        1         1                0
+
+    No safety-critical work goes unfunded.
+
+    """
+  with_tool(() => {
+    outcome = run_with_promises(
+      "--inflation 0",
+      ["B1,Pond,bench,1,10,", "B2,Bandstand,bench,3,40,yes", "B3,Gate,bench,1,20,"],
+      ["2027,150", "2028,300"],
+    )
+    expect outcome == CommandResult { stdout: expected }
+  })
+}
+
+test "a promise counts for nothing after the first renewal" with scenarios {
+  expected = """
+    == 2027 ==
+    Status    Asset  Type   Condition  Due since    Cost  Name
+    renewed   B1     bench         40       2027  100.00  Memorial
+    deferred  B2     bench         30       2027  100.00  Pond
+
+    Spent 100.00 of 100.00 on 1 renewal. Backlog: 100.00 for 1 asset.
+
+    == 2028 ==
+    Status    Asset  Type   Condition  Due since    Cost  Name
+    renewed   B2     bench         20       2027  100.00  Pond
+    deferred  B1     bench         40       2028  100.00  Memorial
+
+    Spent 100.00 of 100.00 on 1 renewal. Backlog: 100.00 for 1 asset.
+
+    == 2029 ==
+    Status    Asset  Type   Condition  Due since    Cost  Name
+    renewed   B1     bench         30       2028  100.00  Memorial
+    deferred  B2     bench         40       2029  100.00  Pond
+
+    Spent 100.00 of 100.00 on 1 renewal. Backlog: 100.00 for 1 asset.
+
+    == Summary ==
+    Year  Budget   Spent  Unspent  Backlog  Renewed  Deferred  Unfunded safety
+    2027  100.00  100.00     0.00   100.00        1         1                0
+    2028  100.00  100.00     0.00   100.00        1         1                0
+    2029  100.00  100.00     0.00   100.00        1         1                0
+
+    No safety-critical work goes unfunded.
+
+    """
+  with_tool(() => {
+    outcome = run_with_promises(
+      "--inflation 0",
+      ["B1,Memorial,bench,1,40,yes", "B2,Pond,bench,1,30,"],
+      ["2027,100", "2028,100", "2029,100"],
+      "bench,100,60,100\nbench,40,10,100",
+    )
+    expect outcome == CommandResult { stdout: expected }
+  })
+}
+
+test "a promise also orders the safety-critical jobs" with scenarios {
+  expected = """
+    == 2027 ==
+    Status            Asset  Type        Condition  Due since    Cost  Name
+    renewed (safety)  P2     playground         20       2027  500.00  Riverside
+    UNFUNDED SAFETY   P1     playground         15       2027  500.00  Elm Street
+
+    Spent 500.00 of 500.00 on 1 renewal. Backlog: 500.00 for 1 asset.
+    WARNING: 1 safety-critical asset unfunded in 2027.
+
+    == 2028 ==
+    Status            Asset  Type        Condition  Due since    Cost  Name
+    renewed (safety)  P1     playground          5       2027  500.00  Elm Street
+
+    Spent 500.00 of 500.00 on 1 renewal. Backlog: 0.00 for 0 assets.
+
+    == Summary ==
+    Year  Budget   Spent  Unspent  Backlog  Renewed  Deferred  Unfunded safety
+    2027  500.00  500.00     0.00   500.00        1         1                1
+    2028  500.00  500.00     0.00     0.00        1         0                0
+
+    == WARNING: safety-critical work that goes unfunded ==
+    Asset  Type        Unfunded in  Outcome          Name
+    P1     playground  2027         renewed in 2028  Elm Street
+
+    """
+  with_tool(() => {
+    outcome = run_with_promises(
+      "--inflation 0",
+      ["P1,Elm Street,playground,1,15,", "P2,Riverside,playground,1,20,yes"],
+      ["2027,500", "2028,500"],
+    )
+    expect outcome == CommandResult { stdout: expected }
+  })
+}
+
+test "a promise counts with a reserve too" with scenarios {
+  expected = """
+    == 2027 ==
+    Status    Asset  Type   Condition  Due since    Cost  Name
+    renewed   B2     bench         40       2027  200.00  Memorial
+    deferred  B1     bench         10       2027  200.00  Pond
+
+    Spent 200.00 of 250.00 on 1 renewal. Backlog: 200.00 for 1 asset.
+    Reserve: 100.00 brought in, 50.00 carried out, 0.00 lapsed.
+
+    == 2028 ==
+    Status   Asset  Type   Condition  Due since    Cost  Name
+    renewed  B1     bench          0       2027  200.00  Pond
+
+    Spent 200.00 of 200.00 on 1 renewal. Backlog: 0.00 for 0 assets.
+    Reserve: 50.00 brought in, 0.00 carried out, 0.00 lapsed.
+
+    == Summary ==
+    Year  Budget  Brought in   Spent  Carried out  Lapsed  Backlog  Renewed  Deferred  Unfunded safety
+    2027  150.00      100.00  200.00        50.00    0.00   200.00        1         1                0
+    2028  150.00       50.00  200.00         0.00    0.00     0.00        1         0                0
+
+    No safety-critical work goes unfunded.
+
+    """
+  with_tool(() => {
+    outcome = run_with_promises(
+      "--inflation 0 --reserve 100",
+      ["B1,Pond,bench,2,10,", "B2,Memorial,bench,2,40,yes"],
+      ["2027,150", "2028,150"],
+    )
+    expect outcome == CommandResult { stdout: expected }
+  })
+}
+
+test "a promised bench can't take the money for a dangerous playground" with scenarios {
+  expected = """
+    == 2027 ==
+    Status            Asset  Type        Condition  Due since    Cost  Name
+    renewed (safety)  P1     playground         20       2027  500.00  Elm Street
+    deferred          B1     bench              40       2027  100.00  Memorial
+
+    Spent 500.00 of 500.00 on 1 renewal. Backlog: 100.00 for 1 asset.
+
+    == Summary ==
+    Year  Budget   Spent  Unspent  Backlog  Renewed  Deferred  Unfunded safety
+    2027  500.00  500.00     0.00   100.00        1         1                0
+
+    No safety-critical work goes unfunded.
+
+    """
+  with_tool(() => {
+    outcome = run_with_promises(
+      "--inflation 0",
+      ["B1,Memorial,bench,1,40,yes", "P1,Elm Street,playground,1,20,no"],
+      ["2027,500"],
+    )
+    expect outcome == CommandResult { stdout: expected }
+  })
+}
+
+test "a bad promise is refused, with its file, line and column" with scenarios {
+  assets: [Str] = ["B1,Pond,bench,1,10,yes", "B2,Memorial,bench,1,40,maybe"]
+  with_tool(() => {
+    expect run_with_promises("--inflation 0", assets, ["2027,100"])
+      == refusal(`assets.csv, line 3: promised must be yes, no or blank, not "maybe"`)
+  })
+}
+
 // A good park, with sizes that a real one could have, in hundredths.
 type Cents = Int where 0 <= it <= 1_000_000_000
 type Hundredths = Int where 1 <= it <= 1_000_000
@@ -492,7 +796,13 @@ data SampleType {
   older: List<(Condition, Decline, Cents)>,
 }
 
-data SampleAsset { name: Text, kind: TypeNumber, quantity: Hundredths, condition: Condition }
+data SampleAsset {
+  name: Text,
+  kind: TypeNumber,
+  quantity: Hundredths,
+  condition: Condition,
+  is_promised: Bool,
+}
 
 fn SampleType.real(self, name: Str) -> AssetType {
   var bands: List<Band> = [
@@ -565,7 +875,16 @@ fn write_park(kinds: [AssetType], assets: [Asset], budgets: Budgets, edit rng: r
   for asset in assets {
     kind = in_any_case(asset.kind.name, edit rng)
     quantity = asset.quantity.text().without_trailing_zeros()
-    asset_rows.push([asset.id, asset.name, kind, quantity, asset.condition.text()])
+    promised =
+      in_any_case(if asset.is_promised { "yes" } else { ["no", ""][rng.below(2)] }, edit rng)
+    asset_rows.push([asset.id, asset.name, kind, quantity, asset.condition.text(), promised])
+  }
+
+  var asset_header = "id,name,type,quantity,condition"
+  if assets.any(asset => asset.is_promised) or rng.below(2) == 0 {
+    asset_header.add(",promised")
+  } else {
+    for edit row in asset_rows { _ = row.pop() }
   }
 
   for elapsed, amount in budgets.amounts {
@@ -574,7 +893,7 @@ fn write_park(kinds: [AssetType], assets: [Asset], budgets: Budgets, edit rng: r
 
   write_untidily("types.csv", "type,due_at,critical_at", type_rows, edit rng)
   write_untidily("wear.csv", "type,up_to,decline,cost", band_rows, edit rng)
-  write_untidily("assets.csv", "id,name,type,quantity,condition", asset_rows, edit rng)
+  write_untidily("assets.csv", asset_header, asset_rows, edit rng)
   write_untidily("budgets.csv", "year,budget", budget_rows, edit rng)
 }
 
@@ -596,6 +915,7 @@ test "a good park is accepted, and its report doesn't depend on how its files ar
       kind: Frozen.of(kinds[sample.kind]),
       quantity: Measure.units(sample.quantity),
       condition: sample.condition,
+      is_promised: sample.is_promised,
     })
   }
 
