@@ -33,7 +33,7 @@ refused, even if that column isn't used.
 
 | Option | Columns | Meaning |
 |-|-|-|
-| `--assets` | `id,type,quantity,condition`, and `name` if you like | The inventory in the first budget year. `quantity` is in the type's own unit, such as benches or metres of path. |
+| `--assets` | `id,type,quantity,condition`, and `name` and `promised` if you like | The inventory in the first budget year. `quantity` is in the type's own unit, such as benches or metres of path. |
 | `--budgets` | `year,budget` | The years to forecast, with no gaps. Each budget is in its own year's money. |
 | `--types` | `type,due_at,critical_at` | An asset is due at `due_at` or below, and safety-critical at `critical_at` or below, which may be `never`. |
 | `--conditions` | `type,up_to,decline,cost` | For conditions from `up_to` down to just above the type's next row: the points lost in a year, and the cost of renewing one unit at the first year's prices. Each type needs a row for 100. |
@@ -43,14 +43,32 @@ refused, even if that column isn't used.
 ## How a year goes
 1. Each asset that's due is priced at its condition's cost × its quantity × the inflation since the
    first year, rounded once to the nearest cent.
-2. The jobs are ranked: safety-critical first, then the worst condition, the longest wait, the lowest
-   cost and the id.
+2. The jobs are ranked: safety-critical first, then those that are promised, the worst condition,
+   the longest wait, the lowest cost and the id.
 3. Going down that list, each job is funded in full if the money that's left covers it. One that
    doesn't fit is deferred, and doesn't hold up those below it. Without a reserve, leftover money
    doesn't roll over.
 4. Renewed assets go back to 100. Then every asset, renewed or not, takes a year's decline.
 
 The backlog is what all the year's unfunded work would cost in that year, safety-critical or not.
+
+## Promised renewals
+If a renewal has been promised, such as the memorial benches', put `yes` in the inventory's
+`promised` column. The other cells are `no` or blank, which means no. Case and the spaces around the
+word don't matter, and anything else refuses the file.
+
+    id,name,type,quantity,condition,promised
+    B1,Pond,bench,1,10,
+    B2,Memorial,bench,1,40,yes
+
+- When a promised asset is due, its job goes ahead of those that aren't promised, whatever their
+  condition, wait or cost. **Safety still comes first:** a promised routine job ranks below every
+  safety-critical one, and a promised safety-critical job goes to the front of those.
+- A promise only changes the order. It doesn't make an asset due any sooner, or change its price or
+  wear, and the report doesn't mark it. A promised job is deferred if it doesn't fit, and with a
+  reserve it may be held back like any other.
+- The promise lasts until the asset's first renewal, however long that takes. From then on the asset
+  ranks like any other.
 
 ## Saving up in a reserve
 A reserve lets a park save for safety work that costs more than one budget. `--reserve AMOUNT` turns

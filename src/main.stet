@@ -12,10 +12,13 @@ import ./sheet { Mistake }
 
 // Forecasts which park assets each year's budget can renew, funding safety first.
 // Conditions run from 100 (new) down to 0.
+// An asset's promised cell is yes, no or blank. Until its first renewal, a promised asset that's
+// due goes ahead of those that aren't promised, except that routine work never ranks above
+// safety-critical work.
 // With a reserve, unspent money is carried into the next year, and routine work is held back if it
 // would leave next year's safety work shorter of money. The reserve looks only one year ahead.
 data Options {
-  assets: cli.File,      // CSV of id,type,quantity,condition and perhaps name
+  assets: cli.File,      // CSV of id,type,quantity,condition and perhaps name,promised
   budgets: cli.File,     // CSV of year,budget
   types: cli.File,       // CSV of type,due_at,critical_at
   conditions: cli.File,  // CSV of type,up_to,decline,cost

@@ -146,6 +146,13 @@ test "the help explains the reserve" with scenarios {
   })
 }
 
+test "the help explains the promised column" with scenarios {
+  with_tool(() => {
+    help = run_command("--help").stdout
+    expect help.contains("perhaps name,promised") and help.contains("yes, no or blank")
+  })
+}
+
 test "a bad reserve exits with 2, and names its option" with scenarios {
   (options, message) = each(
     ("--reserve-cap 300", "--reserve-cap needs --reserve"),

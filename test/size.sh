@@ -1,6 +1,6 @@
 #!/bin/sh
-# Forecasts a large city's parks, 50,000 assets over 30 years, with and without a reserve, and adds
-# up what the report prints.
+# Forecasts a large city's parks, 50,000 assets over 30 years, with and without a reserve and
+# promises, and adds up what the report prints.
 set -eu
 
 example=$(dirname "$0")/../example
@@ -54,3 +54,17 @@ awk '
     for (year = 2028; year <= 2057; year++) check(short[year] == unfunded[year])
   }
 ' out
+
+# A column with no yes in it changes nothing. Promising every seventh asset does, and it all still
+# adds up.
+mv out unpromised
+mv assets.csv plain.csv
+promise() {
+  awk -v word="$1" '{ print $0 "," (NR == 1 ? "promised" : NR % 7 ? "" : word) }' plain.csv > assets.csv
+  forecast --reserve 1000 --reserve-cap 50000000
+}
+
+promise no
+cmp out unpromised
+promise yes
+if cmp -s out unpromised; then exit 1; fi
