@@ -475,3 +475,30 @@ proof fn wait_is_tracked(assets: [Asset], years: [Year], elapsed: Size, at: Size
 
   if elapsed > 0 { wait_is_tracked(assets, years, elapsed - 1, at) }
 }
+
+// A job is promised if and only if the inventory promises its asset, and no earlier year renewed
+// it. So a promise is never made up, forgotten or used twice.
+pub proof fn promise_lasts_until_first_renewal(
+  assets: [Asset],
+  years: [Year],
+  elapsed: Size,
+  job: Job,
+) {
+  require is_history(years, assets)
+  require elapsed < years.size and years[elapsed].jobs().has(job)
+  claim job.is_promised == is_still_promised(assets, years[..elapsed], job.asset)
+
+  promise_is_tracked(assets, years, elapsed, job.asset)
+}
+
+spec fn is_still_promised(assets: [Asset], earlier: [Year], at: Size) -> Bool {
+  at < assets.size and assets[at].is_promised and not earlier.any(year => year.renews(at))
+}
+
+proof fn promise_is_tracked(assets: [Asset], years: [Year], elapsed: Size, at: Size) {
+  require is_history(years, assets)
+  require elapsed < years.size and at < assets.size
+  claim years[elapsed].states[at].is_promised == is_still_promised(assets, years[..elapsed], at)
+
+  if elapsed > 0 { promise_is_tracked(assets, years, elapsed - 1, at) }
+}

@@ -214,6 +214,19 @@ pub proof fn worse_is_not_passed_over(plan: Plan, at: Size, chosen: Job) {
   claim chosen.cost < left.cost
 }
 
+// Unless it's held back, a promised job is never left for one that isn't promised, and is no more
+// of a danger and no cheaper.
+pub proof fn promise_is_not_passed_over(plan: Plan, at: Size, chosen: Job) {
+  require at < plan.deferred.size and not plan.is_held_back[at] and plan.renewed.has(chosen)
+
+  spec left = plan.deferred[at]
+
+  require left.urgency is :critical or chosen.urgency is :routine
+  require left.is_promised and not chosen.is_promised
+
+  claim chosen.cost < left.cost
+}
+
 // Safety work is never held back, and nor is anything in a year that doesn't look ahead.
 pub proof fn only_routine_work_is_held_back(plan: Plan, at: Size) {
   require at < plan.deferred.size and plan.is_held_back[at]
