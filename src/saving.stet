@@ -130,6 +130,8 @@ proof fn safety_work_comes_as_foreseen(assets: [Asset], year: Year, after: Year)
 
   spec costs = range_list(0, assets.size)
     .map(at => safety_cents(assets[at], after.states[at].condition, after.prices))
+
+  // Each job adds just its own asset's safety cost.
   prove every job in after.jobs() {
     costs[job.asset] == if job.urgency is :critical { job.cost.units } else { 0 }
   }
