@@ -99,8 +99,8 @@ summary has columns for what's brought in, carried out and lapsed.
 ## What's proved
 **Reading.** For files that are accepted:
 - Each row of the inventory that isn't blank becomes exactly one asset, with that row's id, name,
-  type, quantity and condition. There are no other assets, and no two have the same id, even in
-  a different case.
+  type, quantity, condition and promise. There are no other assets, and no two have the same id,
+  even in a different case.
 - Reordering the inventory's rows gives the very same assets, in order of id.
 - Each type has the thresholds in its row and just its own rows of conditions, and each year has the
   budget in its row.
@@ -118,9 +118,11 @@ reading the command line.
 - Jobs are ranked as in step 2, and each is funded if and only if it fits when its turn comes and
   isn't held back. So unless it's held back, nothing is deferred that the year's unspent money could
   pay for, and an asset is never passed over for one that's no more of a danger, in better condition
-  and no cheaper. Without a reserve, nothing is held back.
+  and no cheaper, except for an equally urgent one that's promised when it isn't. Without a reserve,
+  nothing is held back.
 - A safety-critical job goes unfunded only if the funds, less the safety-critical work that was
-  funded, can't cover it. So routine work never takes money that could have paid for it that year.
+  funded, can't cover it. So routine work never takes money that could have paid for it that year,
+  even if it's promised.
 - Each year, every asset that's due is either renewed or deferred, exactly once, and no other is.
   Whether it's safety-critical follows from that year's condition, and its price is as in step 1.
   The backlog is the sum of the deferred prices.
@@ -129,6 +131,13 @@ reading the command line.
 - Deferred work is back the next year, in a worse condition unless it's already at 0, and still
   safety-critical if it was before.
 - "Due since" is the year in which a job's unbroken wait began.
+
+**Promises.**
+- A job ranks as promised if and only if its row says yes and no earlier year renewed its asset. So
+  with no yes in the inventory, promises play no part in the ranking.
+- Unless it's held back, a promised job is never passed over for one that isn't promised, is no more
+  of a danger and is no cheaper.
+- What's said above of being due, prices and wear holds whether or not an asset is promised.
 
 **The reserve.**
 - No cent appears or vanishes. A year's funds equal what's spent, carried out and lapsed. It carries
@@ -160,12 +169,13 @@ there to standard output. They don't look inside that call, or at how an amount 
 - The rest of the report: its layout, the types, names, conditions and "due since" years as they're
   printed, each year's line of totals, the amounts in the reserve's line, and the summary table.
   Also that the closing list gives each danger only once, and the exit codes.
+- That an inventory with no promises gets the very report that it did before there were any.
 - That a bad reserve or cap is refused, and its option is named.
 - That a forecast isn't refused for a vast price that never comes up, or for vast budgets that a cap
   keeps from piling up.
 - That reading the files and printing the report never crash.
-- Size: 50,000 assets over 30 years are forecast, with and without a reserve, and each year's rows
-  add up to its totals. That takes a second or two, but no test holds it to a time.
+- Size: 50,000 assets over 30 years are forecast, with and without a reserve and promises, and each
+  year's rows add up to its totals. That takes a second or two, but no test holds it to a time.
 
 Whole forecasts are also compared with a separate plain model, on generated parks, with and without
-a reserve.
+a reserve and promises.
