@@ -104,22 +104,24 @@ summary has columns for what's brought in, carried out and lapsed.
 - Reordering the inventory's rows gives the very same assets, in order of id.
 - Each type has the thresholds in its row and just its own rows of conditions, and each year has the
   budget in its row.
-- Each of those is read from the whole of the file that its option names. The forecast is made from
-  those types, assets and budgets, with the inflation, reserve and cap that were given.
+- Each of the four files is read in full. The forecast is made from just those files, with the
+  inflation, reserve and cap that were given.
 
-What counts as a row, a cell, a number or the same name is left to Stet's libraries, and so is
-reading the command line.
+Stet's libraries read the command line, and decide what counts as a row, a cell, a number or the same
+name. That may not be what you meant, and two slips can pass with no warning:
+- All that's between a pair of quotes is one cell, so stray quotes, such as ditto marks, can join
+  several lines into one row and hide an asset. Most are refused, but not all, as is said below.
+- A column with a misspelled heading, such as `promise`, is ignored, and then nothing is promised.
 
 **The forecast.**
-- It always ends, and it's refused only if, in the year that's named, renewing every asset at its
-  dearest would cost more than about 92 quadrillion, or a reserve's opening balance and the budgets
-  so far add up to more than that. It can't crash, short of running out of memory or stack.
+- It always ends, and can't crash, short of running out of memory or stack.
+- It's refused only for a sum above about 92 quadrillion: either the cost of renewing every asset at
+  its dearest in one year, or a reserve's opening balance plus the budgets so far.
 - No year spends more than its funds, which are its budget and any reserve that it brings in.
 - Jobs are ranked as in step 2, and each is funded if and only if it fits when its turn comes and
-  isn't held back. So unless it's held back, nothing is deferred that the year's unspent money could
-  pay for, and an asset is never passed over for one that's no more of a danger, in better condition
-  and no cheaper, except for an equally urgent one that's promised when it isn't. Without a reserve,
-  nothing is held back.
+  isn't held back for the reserve. Without a reserve, nothing is held back.
+- Unless it's held back, a deferred job costs more than the year leaves unspent, and more than any
+  funded job that ranks below it.
 - A safety-critical job goes unfunded only if the funds, less the safety-critical work that was
   funded, can't cover it. So routine work never takes money that could have paid for it that year,
   even if it's promised.
@@ -135,8 +137,8 @@ reading the command line.
 **Promises.**
 - A job ranks as promised if and only if its row says yes and no earlier year renewed its asset. So
   with no yes in the inventory, promises play no part in the ranking.
-- Unless it's held back, a promised job is never passed over for one that isn't promised, is no more
-  of a danger and is no cheaper.
+- A promised job waits while an unpromised one is funded only if the promised job is held back, or
+  costs more, or is routine while the other is safety-critical.
 - What's said above of being due, prices and wear holds whether or not an asset is promised.
 
 **The reserve.**
@@ -157,13 +159,13 @@ reading the command line.
   "Renewed in 2030" means that 2030's plan renews that asset. "STILL UNFUNDED" means that it's in the
   last year's backlog, at the cost that's shown.
 
-These proofs follow a table's cells into the library call that lines them up, and its text from
-there to standard output. They don't look inside that call, or at how an amount is spelled.
+These proofs cover what goes into each table, and that the table is printed. Lining up its cells, and
+writing an amount as 1,250.00, are only tested.
 
 ## What's only tested
 - That good files are accepted, and that bad ones are refused with the right message and line.
-- That stray quotes, such as ditto marks, are refused and can't join two rows into one. A pair can
-  still pass if it joins a line that also has too few cells, or joins the header to the last line.
+- That stray quotes are refused. A pair can still pass, and hide rows, if it joins the header to the
+  last line, or joins a line with too few cells, such as one that leaves off a blank `promised`.
 - That the order of the rows in the other three files makes no difference, nor the order of the
   columns. Generated parks are written to untidy, shuffled files, and run through the command.
 - The rest of the report: its layout, the types, names, conditions and "due since" years as they're
