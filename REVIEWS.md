@@ -55,3 +55,69 @@ in 2029.
   10,000 condition rows for each type took 2 s.
 - Each thing that README.md calls proved, against its claims. They bear it out, but it didn't say
   plainly that the first two cases above lie outside what's proved of reading.
+
+## 2027-01-06, a second look, at 7f3445d
+No bug found. The first two cases below follow the tickets' rules exactly, but defeat their purpose.
+
+### For the owner to decide
+Each of these was seen in the built program. The worst is first. Cases 1 and 2 use `--inflation 0
+--reserve 0`, a budget of 0 for 2028, and these tables:
+
+    type,due_at,critical_at      type,up_to,decline,cost
+    playground,45,30             playground,100,10,600
+    bench,45,never               playground,30,10,1500
+                                 bench,100,5,100
+
+1. **With a reserve, promising a renewal can be what loses it.** With 700 for 2027:
+
+       id,name,type,quantity,condition,promised
+       B1,Memorial,bench,1,40,yes
+       B2,Pond,bench,1,44,
+       P1,Elm,playground,1,35,
+
+   With `no` for the memorial, P1 and the memorial are renewed. With `yes`, P1 and the *pond's* bench
+   are, and the memorial is `deferred (saving)` and never renewed, though nothing is saved and the
+   year ends with no shortfall. The promise gives it its one turn before P1 clears the shortfall.
+   That's as "each job is decided once" has it, but a planner who reads that a promised job "goes
+   ahead" would expect the memorial. It's rare: promising one asset delayed it in 1 of 1,000 random
+   parks on the example's tables, and hastened it in 14. Should a held-back job get another turn once
+   the shortfall has fallen?
+2. **With a cap, a bench can take the money that would have prevented next year's danger.** With
+   1,000 for 2027 and `--reserve-cap 500`:
+
+       id,name,type,quantity,condition,promised
+       B1,Memorial,bench,5,40,yes
+       P1,Elm,playground,1,35,
+
+   The benches get 500.00, as money that "would lapse anyway". Then P1, at 600.00, doesn't fit, and
+   in 2028 it's UNFUNDED SAFETY at 1,500.00. The report does warn of that. But without the promise,
+   or without the cap, P1 is renewed, nothing lapses and nothing is unsafe. Unpromised benches at
+   condition 20 do the same harm. So routine work "never makes next year's shortfall larger" (rule 2
+   in NOTES.md) only as reckoned at each job's turn, and not as the year turns out. Is that enough?
+3. **A thousands comma can hide a dangerous asset.** This is the last review's third case, but in the
+   inventory, where the report shows no odd figure to give it away. Under
+   `id,type,quantity,condition,notes`, the row `PA-1,path,1,080,10` is 1 metre at condition 80. With
+   the example's other files, the report ends "No safety-critical work goes unfunded." Written as
+   `PA-1,path,1080,10,` it's UNFUNDED SAFETY at 140,400.00. It takes both the comma and the missing
+   last cell, and either alone is refused.
+4. **Ditto marks can hide a row of conditions too,** as they hide an asset in the last review's first
+   case. Under `type,unit,up_to,decline,cost,notes`, the three rows `playground,each,100,10,600,` and
+   `playground,",30,10,1500` and `playground,",10,10,2000,` price a playground at condition 20 at
+   600.00, not 1,500.00. So a budget of 1,000 seems to make it safe.
+5. **An inventory with only its header gets the same report as a healthy park.** NOTES.md allows an
+   empty one, but an export that lost its rows gives "No safety-critical work goes unfunded." Should
+   the report say how many assets were read? That would also show up assets lost to stray quotes.
+
+### What was tried
+- 1,000 random parks of 20 assets over 10 years, changing one thing and comparing the reports: adding
+  a promise, a reserve or a vast cap, dropping the last years, and moving every year by 1,000. Only
+  case 1 turned up. Without a reserve, a promise never delayed its asset.
+- 3,486 pairs of stray quotes, in every two cells of an inventory with full rows. Rows were lost only
+  where the header was joined to the last line, as README.md says.
+- 10,000 runs with one of the four files damaged at random, some at the extremes of inflation. Each
+  gave a report, or one line of refusal and no report. None crashed.
+- Wide, combining and right-to-left text, and a name that imitates the report's own lines. Numbers as
+  spreadsheets write them, such as `1.2E+05`, `(5)` and `1 000`. Swapped files, and `-` for a file.
+  An invisible character in the `promised` heading has it ignored, like the last review's second case.
+- Other shapes of large input: 100,000 assets that are all unsafe for 30 years took 4 s. 50,000 types,
+  16,384 columns, a million blank rows, and a name of a million letters each took under 1 s.
