@@ -23,6 +23,12 @@ fn refusal(message: Str) -> CommandResult {
   CommandResult { exit_code: 1, stderr: "renewals: {message}\n" }
 }
 
+fn line_break_refusal(file: Str, line: Int) -> CommandResult {
+  refusal(
+    "{file}, line {line}: a cell holds a line break (remove the stray quote or the line break)"
+  )
+}
+
 test "a deferred path is renewed the next year, as safety work" with scenarios {
   expected = """
     == 2027 ==
@@ -788,6 +794,45 @@ test "a bad promise is refused, with its file, line and column" with scenarios {
   with_tool(() => {
     expect run_with_promises("--inflation 0", assets, ["2027,100"])
       == refusal(`assets.csv, line 3: promised must be yes, no or blank, not "maybe"`)
+  })
+}
+
+// Writes a park whose playgrounds cost 600 until they're a danger, and then 1,500. Its benches cost
+// 100, and are never a danger.
+fn write_small_park(assets: [Str], budgets: [Str], last_headings: Str = "promised") {
+  write_file("types.csv", "type,due_at,critical_at\nplayground,45,30\nbench,45,never\n")
+  write_file(
+    "wear.csv",
+    "type,up_to,decline,cost\nplayground,100,10,600\nplayground,30,10,1500\nbench,100,5,100\n",
+  )
+  write_file("assets.csv", "id,name,type,quantity,condition,{last_headings}\n{assets.join("\n")}\n")
+  write_file("budgets.csv", "year,budget\n{budgets.join("\n")}\n")
+}
+
+test "ditto marks can't hide an asset whose row leaves off its last cell" with scenarios {
+  assets: [Str] = [
+    "PG-1,Elm Street,playground,1,90,",
+    `PG-2,",playground,1,10`,
+    `PG-3,",playground,1,90,yes`,
+  ]
+  with_tool(() => {
+    write_small_park(assets, ["2027,0"])
+    expect run_command("{files} --inflation 0") == line_break_refusal("assets.csv", 3)
+  })
+}
+
+test "ditto marks can't hide a row of conditions" with scenarios {
+  conditions = """
+    type,unit,up_to,decline,cost,notes
+    playground,each,100,10,600,
+    playground,",30,10,1500
+    playground,",10,10,2000,
+    bench,each,100,5,100,
+    """
+  with_tool(() => {
+    write_small_park(["P1,Elm,playground,1,20,"], ["2027,1000"])
+    write_file("wear.csv", conditions)
+    expect run_command("{files} --inflation 0") == line_break_refusal("wear.csv", 3)
   })
 }
 
