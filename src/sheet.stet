@@ -28,6 +28,11 @@ spec fn filled_rows(text: [u8]) -> List<Cells> {
 
 spec fn bytes_of(cells: [Text]) -> Cells { cells.map(cell => cell.bytes) }
 
+// Whether the row is all on one line of the file, so that no other row can be hidden in it.
+spec fn is_on_one_line(cells: Cells) -> Bool {
+  every cell in cells { not cell.has('\n') and not cell.has('\r') }
+}
+
 pub spec fn Sheet.rows_left(self) -> List<Cells> { filled_rows(@reader.remaining()) }
 pub spec fn Row.raw_cells(self) -> Cells { bytes_of(@cells) }
 
@@ -101,6 +106,7 @@ pub fn Sheet.open(text: Str, columns: [Str]) -> Sheet {
   spec rows = filled_rows(csv.without_bom(text, true))
   claim if succeeds and rows.size == 0 { result.rows_left().size == 0 }
   claim if succeeds and rows.size > 0 { result.rows_left() == rows[1..] }
+  claim if succeeds and rows.size > 0 { is_on_one_line(rows[0]) }
   claim if succeeds and rows.size > 0 {
     result.names.size == rows[0].size and every at, name in result.names {
       rows[0][at].utf8() is some(heading) and name == unicode.name_key(heading)
@@ -121,6 +127,7 @@ pub fn Sheet.next(edit self) -> Bool {
     (old self).rows_left() == [@row().raw_cells()] + @rows_left()
   }
 
+  claim if succeeds and result { is_on_one_line(@row().raw_cells()) }
   claim if succeeds and not result { (old self).rows_left().size == 0 }
 
   if not next_filled(edit @reader) { return false }

@@ -138,3 +138,31 @@ test "a spreadsheet's cell may span lines, in any row or column" (
   quoted[row % rows.size][column % width] = "\"{note}\""
   expect rows_read(as_csv(quoted, "\r\n")) == rows[1..]
 }
+
+fn lines_read(text: Str) -> List<Int> {
+  var lines = List<Int>()
+  var sheet = Sheet.open(text, [])
+  while sheet.next() { lines.push(sheet.row().line) }
+  lines
+}
+
+// The lines that a person would take for rows, which is all that aren't blank, but for the first.
+fn lines_seen(text: Str) -> List<Int> {
+  var lines = List<Int>()
+  for at, line in text.lines() {
+    if not line.split(',').all(cell => cell == "" or cell == `""`) { lines.push(at + 1) }
+  }
+
+  copy lines.last_items(max(lines.size - 1, 0))
+}
+
+test "if a file is accepted, each line below the header that isn't blank is exactly one row" {
+  // This tries every way to type eight letters, commas, quotes and line endings.
+  pieces: [Str] = ["a", ",", "\"", each("\n", "\r\n")]
+  start = each("", "id,size\n", "id,size,note\n")
+  for number in 0..4.pow(8) {
+    text = start + List.filled_by(8, place => pieces[number / 4.pow(place) % 4]).join("")
+    lines = lines_read(text) catch _ { continue }
+    expect "{lines} in {text}" == "{lines_seen(text)} in {text}"
+  }
+}
