@@ -21,7 +21,8 @@
 7. Without a reserve, nothing is deferred that the year's unspent money could have paid for. With
    one, a job that fits at its turn waits only if it's routine and would make next year's shortfall
    larger.
-8. Every row of the inventory is forecast as it's written, or else the file is refused.
+8. Every row of the inventory is forecast as it's written, or else the file is refused. In one that's
+   accepted, each line below the header that isn't blank is exactly one asset.
 9. With a reserve, a year reports a shortfall exactly when the next year leaves safety-critical work
    unfunded.
 10. An inventory with no `promised` column, or with no `yes` in it, gets just the report that it
@@ -48,8 +49,8 @@
   repeated id, type, year or `up_to` is refused, as is a type that isn't in the types file.
 - Blank rows are skipped, even above the header. A row is blank if it has only spaces and commas, or
   quoted cells of spaces. Any other row has to have as many cells as the header.
-- A quoted cell may span lines, but its row is refused if two of those lines each have enough commas
-  to be a row. Stray quotes, such as a pair of ditto marks, would otherwise hide a row in the cell.
+- A line break is an LF or a CR. It's refused even in a row that's otherwise blank. A quote that's
+  never closed is reported as just that.
 - An option that's given twice is refused, so that a second `--assets` can't replace the first.
 - An inventory may be empty, but there has to be a budget year.
 - Years run from 1 to 9999. Inflation may be negative, but has to be above -100%.

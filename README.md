@@ -31,6 +31,10 @@ from 100 (new) down to 0. Numbers have up to two decimal places, and no currency
 A point is always the decimal mark, so 60.000 is sixty. A file that repeats a column's name is
 refused, even if that column isn't used.
 
+A quoted cell may hold commas and doubled quotes, but **no cell may hold a line break**, even in the
+header or a column that's ignored. A pair of stray quotes, such as ditto marks, would otherwise hide
+the rows between them. The file is refused, with the line on which that row begins.
+
 | Option | Columns | Meaning |
 |-|-|-|
 | `--assets` | `id,type,quantity,condition`, and `name` and `promised` if you like | The inventory in the first budget year. `quantity` is in the type's own unit, such as benches or metres of path. |
@@ -101,6 +105,7 @@ summary has columns for what's brought in, carried out and lapsed.
 - Each row of the inventory that isn't blank becomes exactly one asset, with that row's id, name,
   type, quantity, condition and promise. There are no other assets, and no two have the same id,
   even in a different case.
+- In each file, neither the header nor any row that's read has a line break in a cell.
 - Reordering the inventory's rows gives the very same assets, in order of id.
 - Each type has the thresholds in its row and just its own rows of conditions, and each year has the
   budget in its row.
@@ -108,10 +113,8 @@ summary has columns for what's brought in, carried out and lapsed.
   inflation, reserve and cap that were given.
 
 Stet's libraries read the command line, and decide what counts as a row, a cell, a number or the same
-name. That may not be what you meant, and two slips can pass with no warning:
-- All that's between a pair of quotes is one cell, so stray quotes, such as ditto marks, can join
-  several lines into one row and hide an asset. Most are refused, but not all, as is said below.
-- A column with a misspelled heading, such as `promise`, is ignored, and then nothing is promised.
+name. That may not be what you meant: a column with a misspelled heading, such as `promise`, is
+ignored with no warning, and then nothing is promised.
 
 **The forecast.**
 - It always ends, and can't crash, short of running out of memory or stack.
@@ -164,8 +167,8 @@ writing an amount as 1,250.00, are only tested.
 
 ## What's only tested
 - That good files are accepted, and that bad ones are refused with the right message and line.
-- That stray quotes are refused. A pair can still pass, and hide rows, if it joins the header to the
-  last line, or joins a line with too few cells, such as one that leaves off a blank `promised`.
+- That stray quotes are refused, and that each line below the header that isn't blank is exactly one
+  row of an accepted file.
 - That the order of the rows in the other three files makes no difference, nor the order of the
   columns. Generated parks are written to untidy, shuffled files, and run through the command.
 - The rest of the report: its layout, the types, names, conditions and "due since" years as they're

@@ -11,7 +11,7 @@ import ./reserve { Reserve }
 import ./sheet { Mistake }
 
 // Forecasts which park assets each year's budget can renew, funding safety first.
-// Conditions run from 100 (new) down to 0.
+// Conditions run from 100 (new) down to 0. No cell in any of the files may hold a line break.
 // An asset's promised cell is yes, no or blank. Until its first renewal, a promised asset that's
 // due goes ahead of those that aren't promised, except that routine work never ranks above
 // safety-critical work.

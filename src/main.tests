@@ -94,10 +94,24 @@ test "a pair of ditto marks can't hide a dangerous asset" with scenarios {
     """
   with_tool(() => {
     write_file("assets.csv", inventory)
-    expect run_command("{files} --inflation 2") == refusal(
-      "assets.csv, line 3: a quote joins this line to one that looks like another row"
-        + " (remove the quote, or the line breaks in its cell)"
-    )
+    expect run_command("{files} --inflation 2") == line_break_refusal("assets.csv", 3)
+  })
+}
+
+test "each of the files is refused for a line break, even in a column that's ignored"
+    with scenarios {
+  (file, header, row) = each(
+    ("assets.csv", "id,type,quantity,condition", "P1,path,10,30"),
+    ("budgets.csv", "year,budget", "2027,400"),
+    ("types.csv", "type,due_at,critical_at", "path,40,20"),
+    ("wear.csv", "type,up_to,decline,cost", "path,100,10,50"),
+  )
+  with_tool(() => {
+    write_file(file, "{header},notes\n{row},\"Approved\nin May\"\n")
+    expect run_command("{files} --inflation 2") == line_break_refusal(file, 2)
+
+    write_file(file, "{header},\"site\nnotes\"\n{row},\n")
+    expect run_command("{files} --inflation 2") == line_break_refusal(file, 1)
   })
 }
 
@@ -869,12 +883,8 @@ fn SampleType.real(self, name: Str) -> AssetType {
   AssetType { name, due_at, critical_at: critical_at.map(limit => min(limit, due_at)), bands }
 }
 
-// With the comma in its row's note, a name that spans lines can look like several rows if it has
-// four of its own. That's refused, so such a name is put on one line.
-fn SampleAsset.good_name(self) -> Text {
-  name = unicode.trim(@name)
-  if name.count(",") >= 4 { name.replace("\n", " ") } else { name }
-}
+// No cell may hold a line break, so the name is put on one line.
+fn SampleAsset.good_name(self) -> Text { unicode.trim(@name).replace("\n", " ").replace("\r", " ") }
 
 fn in_any_case(text: Str, edit rng: random.Rng) -> Text {
   if rng.below(2) == 0 { text.upper_ascii() } else { text }
@@ -897,7 +907,7 @@ fn write_untidily(file: Str, header: Str, take rows: List<List<Text>>, edit rng:
     var cells = List<Text>()
     for at in columns {
       cell = (row.get(at) else "a note, perhaps").pad_start(rng.below(8))
-      needs_quotes = cell.bytes.any(byte => byte is '"' | ',' | '\r' | '\n')
+      needs_quotes = cell.bytes.any(byte => byte is '"' | ',')
       cells.push(if needs_quotes { "\"{cell.replace("\"", "\"\"")}\"" } else { cell })
     }
 

@@ -46,10 +46,10 @@ fn csv_mistake(line: Int, kind: csv.ErrorKind) -> Mistake {
   Mistake { line, message: "{kind.message()}" }
 }
 
-// Whether two of the row's lines each have enough commas to be a row by themselves. That's what a
-// pair of stray quotes leaves, such as ditto marks, since CSV reads all between them as one cell.
-fn looks_like_several_rows(cells: [Text]) -> Bool {
-  cells.join(",").lines().count(line => line.count(",") >= cells.size - 1) >= 2
+// CSV allows a line break between quotes, but then a pair of stray ones, such as ditto marks, would
+// hide the rows between them.
+fn line_break_mistake(line: Int) -> Mistake {
+  Mistake { line, message: "a cell holds a line break (remove the stray quote or the line break)" }
 }
 
 // Moves to the next row that isn't blank, or returns false if there's none.
@@ -59,6 +59,7 @@ fn next_filled(edit reader: csv.Reader) -> Bool {
   spec ahead = filled_rows((old reader).remaining())
   claim if succeeds and result {
     ahead == [bytes_of(reader.row)] + filled_rows(reader.remaining())
+      and is_on_one_line(bytes_of(reader.row))
   }
 
   claim if succeeds and not result {
@@ -70,20 +71,21 @@ fn next_filled(edit reader: csv.Reader) -> Bool {
     invariant filled_rows(reader.remaining()) == ahead
 
     spec before = reader.remaining()
-    has_row = reader.next() catch e { fail csv_mistake(e.line, e.kind) }
+    has_row = reader.next() catch e {
+      // If the row had already run past its first line, that's the earlier mistake.
+      if e.line > reader.line { fail line_break_mistake(reader.line) }
+      fail csv_mistake(e.line, e.kind)
+    }
+
     if not has_row { return false }
     prove csv.table_of(before, ',')
       == [bytes_of(reader.row)] + csv.table_of(reader.remaining(), ',')
     prove every cell in reader.row { trimmed(cell.bytes) == unicode.trim(cell) }
-    if reader.row.all(cell => unicode.trim(cell).is_empty()) { continue }
-    if looks_like_several_rows(reader.row) {
-      fail Mistake {
-        line: reader.line,
-        message: "a quote joins this line to one that looks like another row"
-          + " (remove the quote, or the line breaks in its cell)",
-      }
+    if reader.row.any(cell => cell.has('\n') or cell.has('\r')) {
+      fail line_break_mistake(reader.line)
     }
 
+    if reader.row.all(cell => unicode.trim(cell).is_empty()) { continue }
     return true
   }
 }

@@ -1,3 +1,5 @@
+const line_break = "a cell holds a line break (remove the stray quote or the line break)"
+
 fn sizes(text: Str) -> List<(Text, Int)> {
   var found = List<(Text, Int)>()
   var sheet = Sheet.open(text, ["id", "size"])
@@ -65,15 +67,20 @@ test "a stray quote in the header can't swallow a row" {
   expect sizes("id,size,\"note\nx,1,\"\ny,2,\n") fails Mistake { line: 1, .. }
 }
 
-test "a cell that spans lines is refused only if two of them could each be a row" {
-  expect sizes("id,size,note\nx,1,\"a, b, c, d\ne, f\ng, h\"") == [("x", 1)]
-  expect sizes("id,size,note\nx,1,\"a\nb, c, d\"") fails Mistake { line: 2, .. }
+test "a row that runs past its line is refused where it begins, whatever else is wrong with it" {
+  row = each(
+    "x,1,\"a, b, c, d\ne, f\ng, h\"",
+    "x,1,\"a\nb, c, d\"",
+    "x,1,\"a note, perhaps\",\",\n,,,\",,",
+    "\"\n\"",
+    "x,1,\"\ny,2,\nz,3,\"a, b\"",
+    "x,\"1\n\",\"left open",
+  )
+  expect sizes("id,size,note\nw,0,\n\n{row}\n") fails Mistake { line: 4, message: line_break }
+}
 
-  // Commas count wherever they are, even in another quoted cell.
-  expect sizes("id,size,note,name,a,b\nx,1,\"a note, perhaps\",\",\n,,,\",,") fails Mistake {
-    line: 2,
-    ..,
-  }
+test "a quoted cell may hold commas and doubled quotes" {
+  expect sizes(`id,size,"a, ""b"""` + "\n" + `"x, 6"" wide",1,",,,"`) == [(`x, 6" wide`, 1)]
 }
 
 type Width = Int where 2 <= it <= 6
@@ -123,20 +130,18 @@ test "a file with stray quotes is refused, so that they can't lose a row" (
   }
 }
 
-test "a spreadsheet's cell may span lines, in any row or column" (
+test "no cell may hold a line break, in any row or column" (
   width: Width,
   height: Height,
   row: Place,
   column: Place,
 ) {
-  // Each note has fewer commas than a row does, so none of it could be a row that was swallowed.
   commas = ", and".repeat(width - 2)
-  note = each("a{commas}\nb", "a\r\nb{commas}", "a\n\nb{commas}\nc\n")
+  note = each("a{commas}\nb", "a\r\nb{commas}", "a\n\nb{commas}\nc\n", "a\rb", "a\n")
   var rows = grid(width, height)
-  var quoted = copy rows
-  rows[row % rows.size][column % width] = note
-  quoted[row % rows.size][column % width] = "\"{note}\""
-  expect rows_read(as_csv(quoted, "\r\n")) == rows[1..]
+  down = row % rows.size
+  rows[down][column % width] = "\"{note}\""
+  expect rows_read(as_csv(rows, "\r\n")) fails Mistake { line: down + 1, message: line_break }
 }
 
 fn lines_read(text: Str) -> List<Int> {
