@@ -850,6 +850,72 @@ test "ditto marks can't hide a row of conditions" with scenarios {
   })
 }
 
+test "with a cap, benches can't take the money that would prevent a danger" with scenarios {
+  expected = """
+    == 2027 ==
+    Status    Asset  Type        Condition  Due since    Cost  Name
+    renewed   P1     playground         35       2027  600.00  Elm
+    deferred  B1     bench              20       2027  500.00  Bandstand
+
+    Spent 600.00 of 1,000.00 on 1 renewal. Backlog: 500.00 for 1 asset.
+    Reserve: 0.00 brought in, 400.00 carried out, 0.00 lapsed.
+
+    == 2028 ==
+    Status    Asset  Type   Condition  Due since    Cost  Name
+    deferred  B1     bench         15       2027  500.00  Bandstand
+
+    Spent 0.00 of 400.00 on 0 renewals. Backlog: 500.00 for 1 asset.
+    Reserve: 400.00 brought in, 400.00 carried out, 0.00 lapsed.
+
+    == Summary ==
+    Year    Budget  Brought in   Spent  Carried out  Lapsed  Backlog  Renewed  Deferred  Unfunded safety
+    2027  1,000.00        0.00  600.00       400.00    0.00   500.00        1         1                0
+    2028      0.00      400.00    0.00       400.00    0.00   500.00        0         1                0
+
+    No safety-critical work goes unfunded.
+
+    """
+  assets: [Str] = ["B1,Bandstand,bench,5,20,yes", "P1,Elm,playground,1,35,no"]
+  with_tool(() => {
+    write_small_park(assets, ["2027,1000", "2028,0"], "compromised")
+    expect run_command("{files} --inflation 0 --reserve 0 --reserve-cap 500")
+      == CommandResult { stdout: expected }
+  })
+}
+
+test "with a reserve, a promise doesn't lose its renewal to an unpromised bench" with scenarios {
+  expected = """
+    == 2027 ==
+    Status    Asset  Type        Condition  Due since    Cost  Name
+    renewed   P1     playground         35       2027  600.00  Elm
+    renewed   B1     bench              40       2027  100.00  Memorial
+    deferred  B2     bench              44       2027  100.00  Pond
+
+    Spent 700.00 of 700.00 on 2 renewals. Backlog: 100.00 for 1 asset.
+    Reserve: 0.00 brought in, 0.00 carried out, 0.00 lapsed.
+
+    == 2028 ==
+    Status    Asset  Type   Condition  Due since    Cost  Name
+    deferred  B2     bench         39       2027  100.00  Pond
+
+    Spent 0.00 of 0.00 on 0 renewals. Backlog: 100.00 for 1 asset.
+    Reserve: 0.00 brought in, 0.00 carried out, 0.00 lapsed.
+
+    == Summary ==
+    Year  Budget  Brought in   Spent  Carried out  Lapsed  Backlog  Renewed  Deferred  Unfunded safety
+    2027  700.00        0.00  700.00         0.00    0.00   100.00        2         1                0
+    2028    0.00        0.00    0.00         0.00    0.00   100.00        0         1                0
+
+    No safety-critical work goes unfunded.
+
+    """
+  assets: [Str] = ["B1,Memorial,bench,1,40,yes", "B2,Pond,bench,1,44,", "P1,Elm,playground,1,35,"]
+  with_tool(() => {
+    write_small_park(assets, ["2027,700", "2028,0"])
+    expect run_command("{files} --inflation 0 --reserve 0") == CommandResult { stdout: expected }
+  })
+}
+
 // A good park, with sizes that a real one could have, in hundredths.
 type Cents = Int where 0 <= it <= 1_000_000_000
 type Hundredths = Int where 1 <= it <= 1_000_000
