@@ -6,8 +6,8 @@ import ./assets { Asset, Condition, new_condition }
 import ./funding { Job, Plan, ahead_of, cents, critical_cents, fund, safety_waits_only_for_money }
 import ./money { Amount, Money, is_too_much }
 import ./outlook {
-  NextYear, are_separate, is_outlook, job_count, look_ahead, next_safety_cents, outlook_is_true,
-  safety_cents, true_shortfall,
+  NextYear, are_separate, averts_danger, is_outlook, is_tight, job_count, look_ahead,
+  next_safety_cents, outlook_is_true, safety_cents, true_shortfall,
 }
 import ./prices { Inflation, PriceIndex, same_year_same_prices }
 import ./reserve { Movement, Reserve, carried, carried_cents }

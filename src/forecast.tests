@@ -114,6 +114,34 @@ test "vast safety prices that this year's work spares aren't refused, but a vast
   }
 }
 
+type Worn = Int where 20 <= it <= 45
+type Hundreds = Int where 0 <= it <= 50
+
+test "a promised bench never waits while an unpromised one that's no cheaper is renewed" (
+  benches: [(Worn, Few, Bool); 4],
+  playgrounds: [(Worn, Bool); 2],
+  budgets: [Hundreds; 3],
+  cap: Hundreds?,
+) {
+  var assets = List<Asset>()
+  for (condition, quantity, is_promised) in benches {
+    one = asset("B", bench(), Points(condition))
+    assets.push(Asset { ..one, quantity: Measure(quantity), is_promised })
+  }
+
+  for (condition, is_promised) in playgrounds {
+    assets.push(Asset { ..asset("P", playground(), Points(condition)), is_promised })
+  }
+
+  amounts = from_2027(budgets.map(budget => Amount(budget * 100)))
+  opening = Reserve { balance: 0, cap: cap.map(limit => Money(limit * 100)) }
+  for year in forecast(assets, amounts, 0, opening) {
+    waiting = year.plan.deferred.filter(job => job.asset < benches.size and job.is_promised)
+    chosen = year.plan.renewed.filter(job => job.asset < benches.size and not job.is_promised)
+    for left in waiting { expect chosen.all(job => job.cost < left.cost) }
+  }
+}
+
 // The model follows README.md in whole numbers, and calls none of the program's code. Its numbers
 // are coarse, so that ties and exact fits are common.
 type Tens = Int where 0 <= it <= 10
@@ -131,8 +159,8 @@ data ModelAsset {
   is_promised: Bool,
 }
 
-// A job's place in the ranking: is routine, has no promise, condition, due since, cents and
-// position.
+// Whether a job is routine, and then its place in its group: has no promise, condition, due since,
+// cents and position.
 type ModelJob = (Bool, Bool, Int, Int, Int, Int)
 
 // Thresholds have to be below new, so those of 10 stand for 0.
@@ -180,6 +208,24 @@ fn ModelPark.shortfall(self, elapsed: Int, conditions: [Int], left: Int) -> Int 
   max(cost - @budgets[elapsed + 1] * 100 - @carried(left), 0)
 }
 
+fn ModelPark.ranked(self, due: [ModelJob], elapsed: Int, conditions: [Int]) -> List<ModelJob> {
+  // A year is tight if it would have a shortfall with nothing renewed and nothing carried out.
+  is_tight = @shortfall(elapsed, conditions, 0) > 0
+  var critical = List<ModelJob>(), preventive = List<ModelJob>(), rest = List<ModelJob>()
+  for job in due.sorted() {
+    (is_routine, _, condition, _, _, at) = job
+    if not is_routine {
+      critical.push(job)
+    } else if is_tight and @items[at].is_critical(@items[at].worn(condition)) {
+      preventive.push(job)
+    } else {
+      rest.push(job)
+    }
+  }
+
+  critical + preventive + rest
+}
+
 fn model(park: ModelPark) -> List<ModelYear> {
   var conditions = park.items.map(item => item.condition * 10), waiting = Map<Int, Int>()
   var years = List<ModelYear>(), brought_in = (park.reserve?.0 else 0) * 100
@@ -197,7 +243,7 @@ fn model(park: ModelPark) -> List<ModelYear> {
     }
 
     var left = budget * 100 + brought_in, year = ModelYear {}
-    for job in due.sorted() {
+    for job in park.ranked(due, elapsed, conditions) {
       (is_routine, _, _, _, price, at) = job
       var if_renewed = copy conditions
       if_renewed[at] = 100

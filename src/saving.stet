@@ -93,6 +93,28 @@ pub proof fn fitting_work_waits_only_for_safety(
   }
 }
 
+// In a tight year, canceling all the work that neither ends a danger nor averts one still wouldn't
+// pay for a job that would have averted one, unless that job was held back.
+pub proof fn prevention_is_not_crowded_out(
+  years: [Year],
+  assets: [Asset],
+  elapsed: Size,
+  place: Size,
+) {
+  require is_history(years, assets) and elapsed < years.size
+
+  spec year = years[elapsed]
+
+  require looks_ahead(year, assets) and is_tight(assets, year.states, year.next)
+  require place < year.plan.deferred.size and not year.plan.is_held_back[place]
+  require averts_danger(year.plan.deferred[place], assets)
+
+  spec for_safety = year.plan.renewed.sum(
+    job => if job.urgency is :critical or averts_danger(job, assets) { job.cost.units } else { 0 }
+  )
+  claim year.plan.deferred[place].cost.units > year.plan.funds.units - for_safety
+}
+
 // A year has a shortfall exactly when the next one leaves safety-critical work unfunded. It's just
 // what that year's funds lack to pay for all of its safety work.
 pub proof fn shortfall_comes_true(
