@@ -1,19 +1,14 @@
 # Notes
 
 ## Open questions about the spec
-- Should a promised routine job go ahead of a safety-critical job that isn't promised? The ticket
-  puts it ahead of "the jobs that aren't promised, whatever their condition, wait or cost", and
-  doesn't mention safety. But SPEC.md gives safety first claim on the money, and rule 2 forbids it.
-  So it doesn't: a promise moves a job to the front of the safety-critical jobs if it's one of them,
-  and otherwise to the front of the routine ones. The tables list the jobs in that order too, even
-  in a year that can pay for both.
+None.
 
 ## Rules that must always hold
 1. No year spends more than its funds: its budget, plus what it brought in if there's a reserve. No
    cent appears or vanishes: the funds equal what's spent, carried out and lapsed, and the next year
    brings in just what was carried out.
 2. Routine work never takes money that could have paid for a safety-critical item in the same year.
-   With a reserve, it never makes next year's shortfall larger.
+   With a reserve, no routine job makes next year's shortfall larger than it was at that job's turn.
 3. Every safety-critical item that goes unfunded is called out.
 4. Due work never drops out of sight: each year it's either renewed or in the backlog, once.
 5. Deferred work comes back the next year more worn, at that year's price, and reassessed for safety.
@@ -29,11 +24,18 @@
     would if there were no such thing as a promise.
 11. A promise lasts until that asset's first renewal, however long that takes, and counts for nothing
     afterward.
+12. In a tight year, other routine work, even if promised, never takes money that could have paid for
+    a preventive job that wasn't held back.
+13. Without a reserve, no year is tight and no job is preventive.
 
 ## Other rules that a user would notice
 - Without a reserve, routine work may use money that's too little for an unfunded safety job.
 - With a reserve, a promised routine job is held back like any other if it would make next year's
   shortfall larger. It's still promised the next year.
+- A year can be tight for safety work that it goes on to fund, and a job is preventive even if its
+  renewal spares next year nothing.
+- A preventive job that's held back, even a promised one, gets no second turn if a later preventive
+  job clears the shortfall. The money that's left may then go to other routine work.
 - Deferred work is priced afresh, even if that's cheaper, as it can be with negative inflation or a
   table in which a worse condition costs less.
 - The shortfall counts an asset that's renewed this year if a year's wear makes it safety-critical

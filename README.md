@@ -47,8 +47,9 @@ the rows between them. The file is refused, with the line on which that row begi
 ## How a year goes
 1. Each asset that's due is priced at its condition's cost × its quantity × the inflation since the
    first year, rounded once to the nearest cent.
-2. The jobs are ranked: safety-critical first, then those that are promised, the worst condition,
-   the longest wait, the lowest cost and the id.
+2. The jobs are ranked in groups: safety-critical first, then preventive (only with a reserve, as is
+   said below), then the rest. Within a group, those that are promised come first, then the worst
+   condition, the longest wait, the lowest cost and the id.
 3. Going down that list, each job is funded in full if the money that's left covers it. One that
    doesn't fit is deferred, and doesn't hold up those below it. Without a reserve, leftover money
    doesn't roll over.
@@ -67,7 +68,8 @@ word don't matter, and anything else refuses the file.
 
 - When a promised asset is due, its job goes ahead of those that aren't promised, whatever their
   condition, wait or cost. **Safety still comes first:** a promised routine job ranks below every
-  safety-critical one, and a promised safety-critical job goes to the front of those.
+  safety-critical one, and below every preventive one unless it's preventive too. A promise only
+  takes a job to the front of its own group.
 - A promise only changes the order. It doesn't make an asset due any sooner, or change its price or
   wear, and the report doesn't mark it. A promised job is deferred if it doesn't fit, and with a
   reserve it may be held back like any other.
@@ -85,6 +87,11 @@ carry out, and by default nothing does. The opening balance can't be above the c
   budget, less what would be carried out, and never below 0. It's reckoned as if nothing more were
   renewed this year, at next year's conditions and prices, and includes assets that aren't due yet.
   The last year has none.
+- A year is *tight* if next year's safety-critical jobs, were nothing at all renewed this year, would
+  cost more than next year's budget alone. Equal isn't tight, and the last year never is.
+- In a tight year, a routine job is *preventive* if its asset, left unrenewed, would be
+  safety-critical next year. It ranks above the other routine jobs, in the tables too. Otherwise it's
+  routine: it has the same statuses, and is funded, deferred or held back by the same test.
 - In step 3, a safety-critical job is funded if the funds that are left cover it. A routine job has
   to fit too, and is held back, as `deferred (saving)`, if funding it would make the shortfall
   larger than it is at that job's turn. So routine work may use money that would lapse anyway, and a
@@ -141,14 +148,18 @@ ignored with no warning, and then nothing is promised.
 - A job ranks as promised if and only if its row says yes and no earlier year renewed its asset. So
   with no yes in the inventory, promises play no part in the ranking.
 - A promised job waits while an unpromised one is funded only if the promised job is held back, or
-  costs more, or is routine while the other is safety-critical.
+  costs more, or is in a later group of step 2.
 - What's said above of being due, prices and wear holds whether or not an asset is promised.
 
 **The reserve.**
 - No cent appears or vanishes. A year's funds equal what's spent, carried out and lapsed. It carries
   out all that's unspent, up to the cap, and the next year brings in just that.
-- The shortfall is as it's defined above. Routine work never makes it larger, and a job that fits at
-  its turn is held back only if it's routine and would.
+- The shortfall is as it's defined above. No routine job makes it larger than it was at that job's
+  turn, and a job that fits at its turn is held back only if it's routine and would.
+- Tight years and preventive jobs are just those defined above, so there are none without a reserve.
+- Unless it's held back, a preventive job waits only if the funds, less the safety-critical and
+  preventive work that was funded, can't cover it. So other routine work never takes money that could
+  have paid for it, even if it's promised.
 - A year has a shortfall exactly when the next year leaves safety-critical work unfunded. It's just
   what that year's funds lack to pay for all of its safety-critical work.
 

@@ -68,6 +68,13 @@ spec fn is_assessment(
     }
 }
 
+// Whether the preventive jobs are just those that avert a danger in a tight year.
+spec fn marks_prevention(jobs: [Job], assets: [Asset], is_tight_year: Bool) -> Bool {
+  every job in jobs {
+    job.is_preventive == (is_tight_year and averts_danger(job, assets))
+  }
+}
+
 // The most that renewing this asset could cost, whatever its condition.
 spec fn dearest_cents(asset: Asset, prices: PriceIndex) -> Int {
   claim result >= 0
@@ -86,9 +93,16 @@ spec fn worst_case_cents(assets: [Asset], prices: PriceIndex) -> Int {
   assets.sum(asset => dearest_cents(asset, prices))
 }
 
-fn assess(assets: [Asset], states: [State], year: Int, prices: PriceIndex) -> List<Job> {
+fn assess(
+  assets: [Asset],
+  states: [State],
+  year: Int,
+  prices: PriceIndex,
+  is_tight_year: Bool,
+) -> List<Job> {
   require states.size == assets.size
   claim if succeeds { is_assessment(result, assets, states, year, prices) }
+  claim if succeeds { marks_prevention(result, assets, is_tight_year) }
   claim if succeeds { cents(result) <= worst_case_cents(assets, prices) }
   claim if fails costly {
     costly.year == year and is_too_much(worst_case_cents(assets, prices))
@@ -97,6 +111,7 @@ fn assess(assets: [Asset], states: [State], year: Int, prices: PriceIndex) -> Li
   var jobs = List<Job>()
   for at, asset in assets {
     invariant is_assessment(jobs, assets[..at], states[..at], year, prices)
+    invariant marks_prevention(jobs, assets, is_tight_year)
     invariant cents(jobs) <= worst_case_cents(assets[..at], prices)
 
     State { condition, deferred_since, is_promised } = states[at]
@@ -104,7 +119,10 @@ fn assess(assets: [Asset], states: [State], year: Int, prices: PriceIndex) -> Li
     cost = prices.price(asset.kind.band(condition).unit_cost, asset.quantity)
       else fail TooCostly { year }
     due_since = deferred_since else year
-    jobs.push(Job { asset: at, condition, urgency, due_since, cost, is_promised })
+    is_preventive = is_tight_year
+      and urgency is :routine
+      and asset.kind.urgency(asset.kind.worn(condition)) == :critical
+    jobs.push(Job { asset: at, condition, urgency, due_since, cost, is_promised, is_preventive })
   }
 
   jobs
@@ -131,8 +149,12 @@ spec fn is_balanced(year: Year, reserve: Reserve?) -> Bool {
     and carried_out.units == carried_cents(year.plan.unspent.units, cap)
 }
 
-// Whether the plan looked ahead to `year.next`, if there's one, and the shortfall is the true one.
+// Whether the plan looked ahead to `year.next`, if there's one, and its preventive jobs and its
+// shortfall are the true ones.
 spec fn looks_ahead(year: Year, assets: [Asset]) -> Bool {
+  is_tight_year = is_tight(assets, year.states, year.next)
+  if not marks_prevention(year.jobs(), assets, is_tight_year) { return false }
+
   next = year.next else return year.plan.outlook is none and year.shortfall == 0
   year.plan.outlook is some(outlook)
     and is_outlook(outlook, assets, year.states, next)
@@ -206,7 +228,8 @@ fn plan_year(
 
   funds = budget.checked_add(reserve?.balance else 0) else fail TooRich { year: number }
   outlook = next.map(ahead => look_ahead(assets, states, ahead))
-  plan = fund(assess(assets, states, number, prices), funds, outlook)
+  is_tight_year = outlook?.is_tight() else false
+  plan = fund(assess(assets, states, number, prices, is_tight_year), funds, outlook)
   backlog = total_cost(plan.deferred) else fail TooCostly { year: number }
   proof shortfall_is_true(assets, states, plan, next)
   shortfall = Amount.units(plan.shortfall.to_int() else fail TooCostly { year: number + 1 })

@@ -114,6 +114,34 @@ test "vast safety prices that this year's work spares aren't refused, but a vast
   }
 }
 
+// The assets whose jobs are preventive in each year.
+fn preventive(assets: [Asset], take amounts: List<Money>, opening: Reserve?) -> List<List<Size>> {
+  forecast(assets, from_2027(amounts), 10, opening).map(year => {
+    jobs = year.plan.renewed + year.plan.deferred
+    jobs.filter(job => job.is_preventive).map(job => job.asset)
+  })
+}
+
+test "a year is tight only with a reserve, and by next year's prices and budget alone" {
+  // Next year the first playground is just a danger, at 1,650, and the second just isn't.
+  assets = [asset("P1", playground(), 35), asset("P2", playground(), 35.01)]
+  opening = Reserve { balance: each(0, 9000) }
+  expect preventive(assets, [0, 1649.99], opening) == [[0], []]
+  expect preventive(assets, [0, 1650], opening) == [[], []]
+  expect preventive(assets, [0], opening) == [[]]
+  expect preventive(assets, [0, 0], none) == [[], []]
+}
+
+test "a year can be tight for safety work that it goes on to fund" {
+  assets = [asset("P1", playground(), 0), asset("P2", playground(), 35)]
+  expect preventive(assets, [9000, 1650], Reserve { balance: 0 }) == [[1], []]
+}
+
+test "a job is preventive even if its renewal spares next year nothing" {
+  assets = [asset("G1", AssetType { ..bench(), due_at: 80, critical_at: 70 }, 80)]
+  expect preventive(assets, [0, 0], Reserve { balance: 0 }) == [[0], []]
+}
+
 type Worn = Int where 20 <= it <= 45
 type Hundreds = Int where 0 <= it <= 50
 

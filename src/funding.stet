@@ -13,11 +13,17 @@ pub data Job {
   due_since: Int,  // This is the year in which the job first came up.
   cost: Money,
   is_promised: Bool = false,
+  is_preventive: Bool = false,  // The year is tight, and waiting would make the asset a danger.
+} where urgency is :routine or not is_preventive
+
+// Safety-critical jobs make up the first group, preventive ones the second, and the rest the third.
+spec fn group(job: Job) -> Int {
+  if job.urgency is :critical { 1 } else if job.is_preventive { 2 } else { 3 }
 }
 
 // Whether `a` has the better claim on the money. Each test only matters if those above it tie.
 spec fn outranks(a: Job, b: Job) -> Bool {
-  if a.urgency != b.urgency { return a.urgency is :critical }
+  if group(a) != group(b) { return group(a) < group(b) }
   if a.is_promised != b.is_promised { return a.is_promised }
   if a.condition != b.condition { return a.condition < b.condition }
   if a.due_since != b.due_since { return a.due_since < b.due_since }
@@ -47,6 +53,12 @@ pub type Plan {
   claim every job in @deferred {
     if job.urgency is :critical { job.cost.units > @funds.units - critical_cents(@renewed) }
   }
+  // Nor would canceling the third group pay for a preventive job that isn't held back.
+  claim every at, job in @deferred {
+    if job.is_preventive and not @is_held_back[at] {
+      job.cost.units > @funds.units - critical_or_preventive_cents(@renewed)
+    }
+  }
   // Unless it's held back, nothing waits that the unspent money could pay for.
   claim every at, job in @deferred { @is_held_back[at] or job.cost > @unspent }
   // A job that waits is held back if it fitted when its turn came, and it had to be.
@@ -63,6 +75,10 @@ pub spec fn cents(jobs: [Job]) -> Int { jobs.sum(job => job.cost.units) }
 
 pub spec fn critical_cents(jobs: [Job]) -> Int {
   jobs.sum(job => if job.urgency is :critical { job.cost.units } else { 0 })
+}
+
+pub spec fn critical_or_preventive_cents(jobs: [Job]) -> Int {
+  jobs.sum(job => if job.urgency is :critical or job.is_preventive { job.cost.units } else { 0 })
 }
 
 // These jobs, leaving out those that `job` outranks.
@@ -110,19 +126,17 @@ pub fn Plan.spent(self) -> Money {
   @funds - @unspent
 }
 
-// Puts safety first, then promises, the worst condition, the longest wait, the lowest cost and the
-// earliest in the inventory.
+// Puts safety first, then prevention, promises, the worst condition, the longest wait, the lowest
+// cost and the earliest in the inventory.
 fn ranked(jobs: [Job]) -> List<Job> {
   claim is_permutation(result, jobs) and is_in_rank_order(result)
   claim every i in 0..result.size {
-    every j in 0..i {
-      if result[i].urgency is :critical { result[j].urgency is :critical }
-    }
+    every j in 0..i { group(result[j]) <= group(result[i]) }
   }
 
   jobs.sorted_by(job => {
-    is_routine = job.urgency is :routine
-    (is_routine, not job.is_promised, job.condition, job.due_since, job.cost, job.asset)
+    Job { asset, condition, urgency, due_since, cost, is_promised, is_preventive } = job
+    (urgency is :routine, not is_preventive, not is_promised, condition, due_since, cost, asset)
   })
 }
 
@@ -159,6 +173,12 @@ pub fn fund(jobs: [Job], funds: Money, outlook: Outlook? = none) -> Plan {
       if left.urgency is :critical { left.cost.units > funds.units - critical_cents(renewed) }
     }
 
+    invariant every place, left in deferred {
+      if left.is_preventive and not is_held_back[place] {
+        left.cost.units > funds.units - critical_or_preventive_cents(renewed)
+      }
+    }
+
     invariant every place, chosen in renewed {
       not harms_next_year(chosen, renewed[..place], funds, outlook)
     }
@@ -168,6 +188,10 @@ pub fn fund(jobs: [Job], funds: Money, outlook: Outlook? = none) -> Plan {
     // While critical jobs are being decided, nothing has been spent on routine ones.
     invariant if at < queue.size and queue[at].urgency is :critical {
       critical_cents(renewed) == cents(renewed)
+    }
+
+    invariant if at < queue.size and group(queue[at]) < 3 {
+      critical_or_preventive_cents(renewed) == cents(renewed)
     }
 
     prove ahead_of(job, renewed) == renewed
@@ -200,28 +224,28 @@ pub fn fund(jobs: [Job], funds: Money, outlook: Outlook? = none) -> Plan {
   }
 }
 
-// Unless it's held back, an asset is never left for one that's no more of a danger, in better
-// condition and no cheaper. Only a promise can excuse that, and only between equally urgent jobs.
+// Unless it's held back, an asset is never left for one that's in no earlier a group, in better
+// condition and no cheaper. Only a promise can excuse that, and only within a group.
 pub proof fn worse_is_not_passed_over(plan: Plan, at: Size, chosen: Job) {
   require at < plan.deferred.size and not plan.is_held_back[at] and plan.renewed.has(chosen)
 
   spec left = plan.deferred[at]
 
-  require left.urgency is :critical or chosen.urgency is :routine
+  require group(left) <= group(chosen)
   require left.condition < chosen.condition
-  require left.urgency != chosen.urgency or left.is_promised or not chosen.is_promised
+  require group(left) != group(chosen) or left.is_promised or not chosen.is_promised
 
   claim chosen.cost < left.cost
 }
 
-// Unless it's held back, a promised job is never left for one that isn't promised, and is no more
-// of a danger and no cheaper.
+// Unless it's held back, a promised job is never left for one that isn't promised, and is in no
+// earlier a group and no cheaper.
 pub proof fn promise_is_not_passed_over(plan: Plan, at: Size, chosen: Job) {
   require at < plan.deferred.size and not plan.is_held_back[at] and plan.renewed.has(chosen)
 
   spec left = plan.deferred[at]
 
-  require left.urgency is :critical or chosen.urgency is :routine
+  require group(left) <= group(chosen)
   require left.is_promised and not chosen.is_promised
 
   claim chosen.cost < left.cost

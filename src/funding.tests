@@ -6,6 +6,8 @@ fn critical(asset: Size, cost: Money) -> Job { Job { ..routine(asset, cost), urg
 
 fn promised(job: Job) -> Job { Job { ..job, is_promised: true } }
 
+fn preventive(job: Job) -> Job { Job { ..job, is_preventive: true } }
+
 fn renewed_assets(jobs: [Job], budget: Money) -> List<Size> {
   fund(jobs, budget).renewed.map(job => job.asset)
 }
@@ -37,6 +39,18 @@ test "safety comes before promised routine work" {
   jobs = [promised(routine(0, 10)), critical(1, 100)]
   expect renewed_assets(jobs, 100) == [1]
   expect renewed_assets(jobs, 110) == [1, 0]
+}
+
+test "preventive jobs rank between safety and the rest, and promises order each group" {
+  jobs = [
+    Job { ..routine(0, 1), condition: 0 },
+    promised(routine(1, 2)),
+    preventive(routine(2, 3)),
+    promised(preventive(routine(3, 4))),
+    critical(4, 5),
+    promised(critical(5, 6)),
+  ]
+  expect renewed_assets(jobs, 100) == [5, 4, 3, 2, 1, 0]
 }
 
 test "a promised job that doesn't fit is deferred, and doesn't hold up those below it" {
@@ -107,6 +121,12 @@ test "routine work may use money that would lapse anyway" {
 test "a job goes ahead if it spares next year at least its own cost" {
   expect fund([routine(0, 50)], 100, looking_ahead(500, [50])).spent() == 50
   expect fund([routine(0, 50.01)], 100, looking_ahead(500, [50])).is_held_back == [true]
+}
+
+test "a preventive job is held back like any other, and doesn't hold up those below it" {
+  jobs = [routine(0, 10), preventive(routine(1, 50))]
+  plan = fund(jobs, 100, looking_ahead(80, [0, 20]))
+  expect plan.renewed == [jobs[0]] and plan.is_held_back == [true]
 }
 
 test "a job that's held back isn't looked at again when a later one ends the shortfall" {

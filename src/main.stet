@@ -12,11 +12,14 @@ import ./sheet { Mistake }
 
 // Forecasts which park assets each year's budget can renew, funding safety first.
 // Conditions run from 100 (new) down to 0. No cell in any of the files may hold a line break.
+// Safety-critical jobs rank first, then preventive ones, then the rest.
 // An asset's promised cell is yes, no or blank. Until its first renewal, a promised asset that's
-// due goes ahead of those that aren't promised, except that routine work never ranks above
-// safety-critical work.
+// due goes to the front of its own group.
 // With a reserve, unspent money is carried into the next year, and routine work is held back if it
 // would leave next year's safety work shorter of money. The reserve looks only one year ahead.
+// Only with a reserve, a year is tight if next year's budget alone couldn't pay for next year's
+// safety work, were nothing renewed. In a tight year, a routine job is preventive if its asset,
+// left unrenewed, would be safety-critical next year.
 data Options {
   assets: cli.File,      // CSV of id,type,quantity,condition and perhaps name,promised
   budgets: cli.File,     // CSV of year,budget

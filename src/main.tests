@@ -163,6 +163,7 @@ test "the help explains the reserve" with scenarios {
     help = run_command("--help").stdout
     expect help.contains("--reserve AMOUNT") and help.contains("--reserve-cap AMOUNT")
     expect help.contains("looks only one year ahead")
+    expect help.contains("a year is tight if") and help.contains("preventive")
   })
 }
 
@@ -334,9 +335,9 @@ test "routine work leaves enough for what will be a danger next year, at next ye
     == 2027 ==
     Status             Asset  Type        Condition  Due since    Cost  Name
     renewed            BE2    bench              20       2027  200.00  Pond
+    deferred           PG1    playground         36       2027  750.00  Elm Street
     deferred (saving)  BE1    bench              10       2027  300.00  Bandstand
     deferred (saving)  BE3    bench              25       2027  100.00  Gate
-    deferred           PG1    playground         36       2027  750.00  Elm Street
 
     Spent 200.00 of 600.00 on 1 renewal. Backlog: 1,150.00 for 3 assets.
     Reserve: 100.00 brought in, 400.00 carried out, 0.00 lapsed.
@@ -376,8 +377,8 @@ test "a path that spares next year more than it costs goes ahead" with scenarios
     == 2027 ==
     Status             Asset  Type        Condition  Due since      Cost  Name
     renewed            PA1    path               24       2027    160.00  Lakeside
-    deferred           BE1    bench              10       2027    700.00  Bandstand
     deferred           PG1    playground         36       2027  1,500.00  Elm Street
+    deferred           BE1    bench              10       2027    700.00  Bandstand
     deferred (saving)  PA2    path               38       2027     80.00  Rose walk
 
     Spent 160.00 of 600.00 on 1 renewal. Backlog: 2,280.00 for 3 assets.
@@ -912,6 +913,81 @@ test "with a reserve, a promise doesn't lose its renewal to an unpromised bench"
   assets: [Str] = ["B1,Memorial,bench,1,40,yes", "B2,Pond,bench,1,44,", "P1,Elm,playground,1,35,"]
   with_tool(() => {
     write_small_park(assets, ["2027,700", "2028,0"])
+    expect run_command("{files} --inflation 0 --reserve 0") == CommandResult { stdout: expected }
+  })
+}
+
+test "a year isn't tight if next year's budget just covers its safety work" with scenarios {
+  expected = """
+    == 2027 ==
+    Status    Asset  Type        Condition  Due since    Cost  Name
+    renewed   B1     bench              40       2027  500.00  Memorial
+    deferred  P1     playground         35       2027  600.00  Elm
+
+    Spent 500.00 of 1,000.00 on 1 renewal. Backlog: 600.00 for 1 asset.
+    Reserve: 0.00 brought in, 500.00 carried out, 0.00 lapsed.
+
+    == 2028 ==
+    Status            Asset  Type        Condition  Due since      Cost  Name
+    renewed (safety)  P1     playground         25       2027  1,500.00  Elm
+
+    Spent 1,500.00 of 2,000.00 on 1 renewal. Backlog: 0.00 for 0 assets.
+    Reserve: 500.00 brought in, 500.00 carried out, 0.00 lapsed.
+
+    == Summary ==
+    Year    Budget  Brought in     Spent  Carried out  Lapsed  Backlog  Renewed  Deferred  Unfunded safety
+    2027  1,000.00        0.00    500.00       500.00    0.00   600.00        1         1                0
+    2028  1,500.00      500.00  1,500.00       500.00    0.00     0.00        1         0                0
+
+    No safety-critical work goes unfunded.
+
+    """
+  assets: [Str] = ["B1,Memorial,bench,5,40,yes", "P1,Elm,playground,1,35,"]
+  with_tool(() => {
+    write_small_park(assets, ["2027,1000", "2028,1500"])
+    expect run_command("{files} --inflation 0 --reserve 0 --reserve-cap 500")
+      == CommandResult { stdout: expected }
+  })
+}
+
+test "in a tight year, safety comes first, then preventive jobs, then the rest" with scenarios {
+  expected = """
+    == 2027 ==
+    Status            Asset  Type        Condition  Due since      Cost  Name
+    renewed (safety)  P3     playground         30       2027  1,500.00  Mill Lane
+    renewed           P2     playground         40       2027    600.00  Riverside
+    renewed           B1     bench              10       2027    100.00  Memorial, 6" plaque
+    deferred          P1     playground         32       2027    600.00  Elm
+    deferred          P4     playground         41       2027    600.00  Hill
+
+    Spent 2,200.00 of 2,200.00 on 3 renewals. Backlog: 1,200.00 for 2 assets.
+    Reserve: 0.00 brought in, 0.00 carried out, 0.00 lapsed.
+
+    == 2028 ==
+    Status            Asset  Type        Condition  Due since      Cost  Name
+    renewed (safety)  P1     playground         22       2027  1,500.00  Elm
+    deferred          P4     playground         31       2027    600.00  Hill
+
+    Spent 1,500.00 of 2,000.00 on 1 renewal. Backlog: 600.00 for 1 asset.
+    Reserve: 0.00 brought in, 500.00 carried out, 0.00 lapsed.
+
+    == Summary ==
+    Year    Budget  Brought in     Spent  Carried out  Lapsed   Backlog  Renewed  Deferred  Unfunded safety
+    2027  2,200.00        0.00  2,200.00         0.00    0.00  1,200.00        3         2                0
+    2028  2,000.00        0.00  1,500.00       500.00    0.00    600.00        1         1                0
+
+    No safety-critical work goes unfunded.
+
+    """
+  assets: [Str] = [
+    `B1,"Memorial, 6"" plaque",bench,1,10,yes,Council`,
+    "P1,Elm,playground,1,32,,",
+    "P2,Riverside,playground,1,40,yes,Council",
+    "P3,Mill Lane,playground,1,30,,",
+    "P4,Hill,playground,1,41,,",
+  ]
+  with_tool(() => {
+    write_small_park(assets, ["2027,2200", "2028,2000"], "promised,Promised by")
     expect run_command("{files} --inflation 0 --reserve 0") == CommandResult { stdout: expected }
   })
 }

@@ -29,6 +29,9 @@ pub data Outlook {
   cap: Money?,
 }
 
+// Whether next year's budget alone couldn't pay for its safety work. The reserve doesn't count.
+pub fn Outlook.is_tight(self) -> Bool { @gap.sign() > 0 }
+
 pub spec fn shortfall_cents(gap: Int, unspent: Int, cap: Money?) -> Int {
   max(gap - carried_cents(unspent, cap), 0)
 }
