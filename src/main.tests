@@ -992,6 +992,14 @@ test "in a tight year, safety comes first, then preventive jobs, then the rest" 
   })
 }
 
+test "an inventory that has lost its rows gets no all-clear" with scenarios {
+  with_tool(() => {
+    write_small_park([",,,,,", ""], ["2027,1000"])
+    expect run_command("{files} --inflation 0")
+      == refusal("assets.csv: the inventory has no assets")
+  })
+}
+
 // A good park, with sizes that a real one could have, in hundredths.
 type Cents = Int where 0 <= it <= 1_000_000_000
 type Hundredths = Int where 1 <= it <= 1_000_000
