@@ -250,6 +250,8 @@ pub fn read_assets(text: Str, types: Map<Text, Frozen<AssetType>>) -> List<Asset
     is_inventory(result, opened.names, opened.rows_left(), types)
   }
 
+  claim if succeeds { result.size > 0 }
+
   var assets = List<Asset>(), lines_by_id = Map<Text, Int>()
   var sheet = Sheet.open(text, asset_columns)
   spec names = sheet.names
@@ -321,6 +323,8 @@ pub fn read_budgets(text: Str) -> Budgets {
       }
     }
   }
+
+  claim if succeeds { result.amounts.size > 0 }
 
   var by_year = Map<CalendarYear, Money>()
   var sheet = Sheet.open(text, budget_columns)

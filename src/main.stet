@@ -106,6 +106,9 @@ fn run(options: Options) {
     }
   }
 
+  // A report on no assets, or on no years, would be an all-clear that means nothing.
+  claim before print_report(assets, years) { assets.size > 0 and years.size > 0 }
+
   thresholds = load(options.types, input.read_thresholds)
   types = load(options.conditions, text => input.read_conditions(text, thresholds))
   assets = load(options.assets, text => input.read_assets(text, types))
