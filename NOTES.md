@@ -27,6 +27,7 @@ None.
 12. In a tight year, other routine work, even if promised, never takes money that could have paid for
     a preventive job that wasn't held back.
 13. Without a reserve, no year is tight and no job is preventive.
+14. No report is printed for an inventory with no assets, or for budgets with no years.
 
 ## Other rules that a user would notice
 - Without a reserve, routine work may use money that's too little for an unfunded safety job.
@@ -54,7 +55,6 @@ None.
 - A line break is an LF or a CR. It's refused even in a row that's otherwise blank. A quote that's
   never closed is reported as just that.
 - An option that's given twice is refused, so that a second `--assets` can't replace the first.
-- An inventory may be empty, but there has to be a budget year.
 - Years run from 1 to 9999. Inflation may be negative, but has to be above -100%.
 - The order of the rows in a file never changes the forecast. Ids break ties as text, so A10 comes
   before A2.

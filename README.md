@@ -29,7 +29,8 @@ large to count, 2 for a bad command line, and 3 if the report couldn't be writte
 Each file is comma-separated UTF-8 with a header row, and other columns are ignored. Condition runs
 from 100 (new) down to 0. Numbers have up to two decimal places, and no currency sign or commas.
 A point is always the decimal mark, so 60.000 is sixty. A file that repeats a column's name is
-refused, even if that column isn't used.
+refused, even if that column isn't used. So is an inventory with no assets, as is a budgets file with
+no years.
 
 A quoted cell may hold commas and doubled quotes, but **no cell may hold a line break**, even in the
 header or a column that's ignored. A pair of stray quotes, such as ditto marks, would otherwise hide
@@ -116,6 +117,7 @@ summary has columns for what's brought in, carried out and lapsed.
 - Reordering the inventory's rows gives the very same assets, in order of id.
 - Each type has the thresholds in its row and just its own rows of conditions, and each year has the
   budget in its row.
+- There's at least one asset and one year, so no report is printed on nothing.
 - Each of the four files is read in full. The forecast is made from just those files, with the
   inflation, reserve and cap that were given.
 

@@ -285,6 +285,10 @@ pub fn read_assets(text: Str, types: Map<Text, Frozen<AssetType>>) -> List<Asset
     assets.push(Asset { id, name: row.cell("name"), kind, quantity, condition, is_promised })
   }
 
+  if assets.is_empty() {
+    fail Mistake { line: none, message: "the inventory has no assets" }
+  }
+
   assets.sort_by(asset => asset.id[..])
   assets
 }

@@ -27,7 +27,13 @@ test "assets get their types, and are put in order of id" {
     Asset { id: "B1", name: "", kind: Frozen.of(bench()), quantity: 2.5, condition: 99.75 },
     Asset { id: "P1", name: "", kind: Frozen.of(playground()), quantity: 1, condition: 0 },
   ]
-  expect inventory("").is_empty()
+}
+
+test "an inventory with no assets is refused" {
+  expect inventory(each("", "\n", ",,,", " \r\n\"\",\n")) fails Mistake {
+    line: none,
+    message: "the inventory has no assets",
+  }
 }
 
 test "an asset may have a name" {

@@ -11,7 +11,8 @@ import ./reserve { Reserve }
 import ./sheet { Mistake }
 
 // Forecasts which park assets each year's budget can renew, funding safety first.
-// Conditions run from 100 (new) down to 0. No cell in any of the files may hold a line break.
+// Conditions run from 100 (new) down to 0. No cell in any of the files may hold a line break, and
+// the inventory needs at least one asset.
 // Safety-critical jobs rank first, then preventive ones, then the rest.
 // An asset's promised cell is yes, no or blank. Until its first renewal, a promised asset that's
 // due goes to the front of its own group.

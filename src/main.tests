@@ -1141,6 +1141,11 @@ test "a good park is accepted, and its report doesn't depend on how its files ar
   var rng = random.new(seed)
   with_tool(() => {
     write_park(kinds, assets, budgets, edit rng)
-    expect run_command("{files} --inflation {inflation}") == CommandResult { stdout: expected }
+    outcome = run_command("{files} --inflation {inflation}")
+    if assets.is_empty() {
+      expect outcome == refusal("assets.csv: the inventory has no assets")
+    } else {
+      expect outcome == CommandResult { stdout: expected }
+    }
   })
 }
