@@ -1000,6 +1000,15 @@ test "an inventory that has lost its rows gets no all-clear" with scenarios {
   })
 }
 
+test "a near miss in the promised heading doesn't drop every promise" with scenarios {
+  heading = each("Promised?", "promise")
+  with_tool(() => {
+    write_small_park(["B1,Pond,bench,1,10,", "B2,Memorial,bench,1,40,yes"], ["2027,100"], heading)
+    expect run_command("{files} --inflation 0")
+      == refusal("assets.csv, line 1: the column \"{heading}\" must be called promised")
+  })
+}
+
 // A good park, with sizes that a real one could have, in hundredths.
 type Cents = Int where 0 <= it <= 1_000_000_000
 type Hundredths = Int where 1 <= it <= 1_000_000
