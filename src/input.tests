@@ -60,6 +60,26 @@ test "any other word for a promise is refused" {
   }
 }
 
+type Column = Int where 0 <= it <= 4
+
+// An inventory of one bench, with this heading and cell put in as one of its columns.
+fn with_column(heading: Str, cell: Str, at: Column) -> Text {
+  var header: List<Text> = ["id", "type", "quantity", "condition"]
+  var row: List<Text> = ["B1", "bench", "1", "100"]
+  header.insert(at, "\"{heading.replace("\"", "\"\"")}\"")
+  row.insert(at, cell)
+  "{header.join(",")}\n{row.join(",")}"
+}
+
+test "a yes under a heading that speaks of promises is kept, or else the file is refused" (
+  ending: Text,
+  at: Column,
+) {
+  heading = each("promis", " PROMIS {ending}", "\u{a0}Promise{ending}", "Promised{ending}")
+  assets = read_assets(with_column(heading, "yes", at), types(condition_rows)) catch _ { return }
+  expect assets[0].is_promised
+}
+
 test "a bad asset is refused" {
   expect inventory("B1,bench,1,50\nb1,bench,1,60") fails Mistake {
     line: 3,
