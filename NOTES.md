@@ -20,8 +20,8 @@ None.
    accepted, each line below the header that isn't blank is exactly one asset.
 9. With a reserve, a year reports a shortfall exactly when the next year leaves safety-critical work
    unfunded.
-10. An inventory with no `promised` column, or with no `yes` in it, gets just the report that it
-    would if there were no such thing as a promise.
+10. An accepted inventory with no `promised` column, or with no `yes` in it, gets just the report
+    that it would if there were no such thing as a promise.
 11. A promise lasts until that asset's first renewal, however long that takes, and counts for nothing
     afterward.
 12. In a tight year, other routine work, even if promised, never takes money that could have paid for

@@ -67,6 +67,10 @@ word don't matter, and anything else refuses the file.
     B1,Pond,bench,1,10,
     B2,Memorial,bench,1,40,yes
 
+If there's no `promised` column, a heading that begins with `promis` in any case, such as `Promised?`
+or `promise`, refuses the file. Beside a true `promised` column, it's ignored. **Other misspellings,
+such as `pormised`, go unnoticed:** the column is ignored, and then nothing is promised.
+
 - When a promised asset is due, its job goes ahead of those that aren't promised, whatever their
   condition, wait or cost. **Safety still comes first:** a promised routine job ranks below every
   safety-critical one, and below every preventive one unless it's preventive too. A promise only
@@ -122,8 +126,7 @@ summary has columns for what's brought in, carried out and lapsed.
   inflation, reserve and cap that were given.
 
 Stet's libraries read the command line, and decide what counts as a row, a cell, a number or the same
-name. That may not be what you meant: a column with a misspelled heading, such as `promise`, is
-ignored with no warning, and then nothing is promised.
+name. That may not be what you meant.
 
 **The forecast.**
 - It always ends, and can't crash, short of running out of memory or stack.
@@ -182,6 +185,7 @@ writing an amount as 1,250.00, are only tested.
 - That good files are accepted, and that bad ones are refused with the right message and line.
 - That stray quotes are refused, and that each line below the header that isn't blank is exactly one
   row of an accepted file.
+- That a near miss in the `promised` heading is refused.
 - That the order of the rows in the other three files makes no difference, nor the order of the
   columns. Generated parks are written to untidy, shuffled files, and run through the command.
 - The rest of the report: its layout, the types, names, conditions and "due since" years as they're

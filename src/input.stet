@@ -198,6 +198,15 @@ fn parse_promised(cell: Str) -> Bool? {
   }
 }
 
+// The column is optional, so a near miss in its heading would otherwise drop every promise.
+fn check_promised_heading(header: Row) {
+  if header.names.any(name => name == "promised") { return }
+
+  if header.names.first_where(name => name.starts_with("promis")) is some(near_miss) {
+    fail header.mistake("the column \"{header.cell(near_miss)}\" must be called promised")
+  }
+}
+
 // Whether the asset is just what this row of the inventory says.
 spec fn is_asset_in(
   asset: Asset,
@@ -254,6 +263,7 @@ pub fn read_assets(text: Str, types: Map<Text, Frozen<AssetType>>) -> List<Asset
 
   var assets = List<Asset>(), lines_by_id = Map<Text, Int>()
   var sheet = Sheet.open(text, asset_columns)
+  check_promised_heading(sheet.row())
   spec names = sheet.names
   spec rows = sheet.rows_left()
   while sheet.next() {

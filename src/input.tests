@@ -80,6 +80,25 @@ test "a yes under a heading that speaks of promises is kept, or else the file is
   expect assets[0].is_promised
 }
 
+test "a near miss is named as it's written, with the header's line" {
+  text = "\n" + with_column(" PROMISED by ", each("yes", ""), each(0..5))
+  expect read_assets(text, types(condition_rows)) fails Mistake {
+    line: 2,
+    message: `the column "PROMISED by" must be called promised`,
+  }
+}
+
+test "a near miss beside the true column is ignored, and so is any other heading" {
+  (headings, cells, is_kept) = each(
+    ("Promised by, PROMISED ", "Council,yes", true),
+    ("promised,promise", "no,yes", false),
+    ("compromised", "yes", false),
+    ("promi", "yes", false),
+  )
+  text = "id,type,quantity,condition,{headings}\nB1,bench,1,100,{cells}"
+  expect read_assets(text, types(condition_rows))[0].is_promised == is_kept
+}
+
 test "a bad asset is refused" {
   expect inventory("B1,bench,1,50\nb1,bench,1,60") fails Mistake {
     line: 3,

@@ -15,7 +15,8 @@ import ./sheet { Mistake }
 // the inventory needs at least one asset.
 // Safety-critical jobs rank first, then preventive ones, then the rest.
 // An asset's promised cell is yes, no or blank. Until its first renewal, a promised asset that's
-// due goes to the front of its own group.
+// due goes to the front of its own group. If there's no promised column, a heading that begins
+// with "promis" is refused. Other misspellings go unnoticed.
 // With a reserve, unspent money is carried into the next year, and routine work is held back if it
 // would leave next year's safety work shorter of money. The reserve looks only one year ahead.
 // Only with a reserve, a year is tight if next year's budget alone couldn't pay for next year's

@@ -137,7 +137,7 @@ pub fn Sheet.next(edit self) -> Bool {
   true
 }
 
-// The row that `next` moved to.
+// The row that `next` moved to, or the header if it hasn't been called yet.
 pub fn Sheet.row(self) -> Row {
   Row { names: @names, cells: @reader.row, line: @reader.line }
 }
