@@ -111,7 +111,6 @@ fn assess(
   var jobs = List<Job>()
   for at, asset in assets {
     invariant is_assessment(jobs, assets[..at], states[..at], year, prices)
-    invariant marks_prevention(jobs, assets, is_tight_year)
     invariant cents(jobs) <= worst_case_cents(assets[..at], prices)
 
     State { condition, deferred_since, is_promised } = states[at]

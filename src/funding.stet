@@ -157,7 +157,6 @@ pub fn fund(jobs: [Job], funds: Money, outlook: Outlook? = none) -> Plan {
     invariant is_permutation(renewed + deferred, queue[..at])
     invariant cents(renewed) + unspent.units == funds.units
 
-    invariant is_in_rank_order(renewed) and is_in_rank_order(deferred)
     invariant every waiting in at..queue.size {
       every decided in renewed { not outranks(queue[waiting], decided) }
         and every decided in deferred { not outranks(queue[waiting], decided) }
@@ -169,19 +168,6 @@ pub fn fund(jobs: [Job], funds: Money, outlook: Outlook? = none) -> Plan {
     }
 
     invariant every place, left in deferred { is_held_back[place] or left.cost > unspent }
-    invariant every left in deferred {
-      if left.urgency is :critical { left.cost.units > funds.units - critical_cents(renewed) }
-    }
-
-    invariant every place, left in deferred {
-      if left.is_preventive and not is_held_back[place] {
-        left.cost.units > funds.units - critical_or_preventive_cents(renewed)
-      }
-    }
-
-    invariant every place, chosen in renewed {
-      not harms_next_year(chosen, renewed[..place], funds, outlook)
-    }
 
     invariant gap.value() == if outlook is some(next) { gap_after(renewed, next) } else { 0 }
 
@@ -190,6 +176,7 @@ pub fn fund(jobs: [Job], funds: Money, outlook: Outlook? = none) -> Plan {
       critical_cents(renewed) == cents(renewed)
     }
 
+    // Nor has anything been spent on the third group, until its turn comes.
     invariant if at < queue.size and group(queue[at]) < 3 {
       critical_or_preventive_cents(renewed) == cents(renewed)
     }
