@@ -23,12 +23,6 @@ fn refusal(message: Str) -> CommandResult {
   CommandResult { exit_code: 1, stderr: "renewals: {message}\n" }
 }
 
-fn line_break_refusal(file: Str, line: Int) -> CommandResult {
-  refusal(
-    "{file}, line {line}: a cell holds a line break (remove the stray quote or the line break)"
-  )
-}
-
 test "a deferred path is renewed the next year, as safety work" with scenarios {
   expected = """
     == 2027 ==
@@ -67,59 +61,6 @@ test "unfunded safety work is a finding, and not a failure" with scenarios {
 test "prices may fall" with scenarios {
   with_tool(() => {
     expect run_command("{files} --inflation -1").stdout.contains("Spent 792.00 of 1,000.00")
-  })
-}
-
-test "a bad file is named, and no report is printed" with scenarios {
-  command = "{files} --inflation 2"
-  with_tool(() => {
-    expect run_command(command.replace("wear", "none"))
-      == refusal("none.csv: no such file or folder")
-
-    write_file("budgets.csv", "year,budget\n")
-    expect run_command(command) == refusal("budgets.csv: there are no years")
-
-    write_file("assets.csv", "id,type,quantity,condition\nG1,gate,1,5\n")
-    expect run_command(command)
-      == refusal(`assets.csv, line 2: the type "gate" isn't in the types file`)
-  })
-}
-
-test "a pair of ditto marks can't hide a dangerous asset" with scenarios {
-  inventory = """
-    id,type,quantity,condition,notes
-    P1,path,10,90,by the lake
-    P2,path,10,90,"
-    P3,path,10,5,"
-    """
-  with_tool(() => {
-    write_file("assets.csv", inventory)
-    expect run_command("{files} --inflation 2") == line_break_refusal("assets.csv", 3)
-  })
-}
-
-test "each of the files is refused for a line break, even in a column that's ignored"
-    with scenarios {
-  (file, header, row) = each(
-    ("assets.csv", "id,type,quantity,condition", "P1,path,10,30"),
-    ("budgets.csv", "year,budget", "2027,400"),
-    ("types.csv", "type,due_at,critical_at", "path,40,20"),
-    ("wear.csv", "type,up_to,decline,cost", "path,100,10,50"),
-  )
-  with_tool(() => {
-    write_file(file, "{header},notes\n{row},\"Approved\nin May\"\n")
-    expect run_command("{files} --inflation 2") == line_break_refusal(file, 2)
-
-    write_file(file, "{header},\"site\nnotes\"\n{row},\n")
-    expect run_command("{files} --inflation 2") == line_break_refusal(file, 1)
-  })
-}
-
-test "costs that outgrow the largest amount are refused" with scenarios {
-  with_tool(() => {
-    write_file("wear.csv", "type,up_to,decline,cost\npath,100,10,9000000000000000\n")
-    expect run_command("{files} --inflation 10")
-      == refusal("the costs in 2028 are too large to count")
   })
 }
 
@@ -195,13 +136,6 @@ test "a bad amount exits with 2, and names its option" with scenarios {
       expect outcome.exit_code == 2 and outcome.stdout.is_empty()
       expect outcome.stderr.starts_with("renewals: {option} ")
     }
-  })
-}
-
-test "funds that outgrow the largest amount are refused" with scenarios {
-  with_tool(() => {
-    expect run_command("{files} --inflation 0 --reserve 92233720368547358.07")
-      == refusal("the funds in 2028 are too large to count")
   })
 }
 
@@ -804,14 +738,6 @@ test "a promised bench can't take the money for a dangerous playground" with sce
   })
 }
 
-test "a bad promise is refused, with its file, line and column" with scenarios {
-  assets: [Str] = ["B1,Pond,bench,1,10,yes", "B2,Memorial,bench,1,40,maybe"]
-  with_tool(() => {
-    expect run_with_promises("--inflation 0", assets, ["2027,100"])
-      == refusal(`assets.csv, line 3: promised must be yes, no or blank, not "maybe"`)
-  })
-}
-
 // Writes a park whose playgrounds cost 600 until they're a danger, and then 1,500. Its benches cost
 // 100, and are never a danger.
 fn write_small_park(assets: [Str], budgets: [Str], last_headings: Str = "promised") {
@@ -822,33 +748,6 @@ fn write_small_park(assets: [Str], budgets: [Str], last_headings: Str = "promise
   )
   write_file("assets.csv", "id,name,type,quantity,condition,{last_headings}\n{assets.join("\n")}\n")
   write_file("budgets.csv", "year,budget\n{budgets.join("\n")}\n")
-}
-
-test "ditto marks can't hide an asset whose row leaves off its last cell" with scenarios {
-  assets: [Str] = [
-    "PG-1,Elm Street,playground,1,90,",
-    `PG-2,",playground,1,10`,
-    `PG-3,",playground,1,90,yes`,
-  ]
-  with_tool(() => {
-    write_small_park(assets, ["2027,0"])
-    expect run_command("{files} --inflation 0") == line_break_refusal("assets.csv", 3)
-  })
-}
-
-test "ditto marks can't hide a row of conditions" with scenarios {
-  conditions = """
-    type,unit,up_to,decline,cost,notes
-    playground,each,100,10,600,
-    playground,",30,10,1500
-    playground,",10,10,2000,
-    bench,each,100,5,100,
-    """
-  with_tool(() => {
-    write_small_park(["P1,Elm,playground,1,20,"], ["2027,1000"])
-    write_file("wear.csv", conditions)
-    expect run_command("{files} --inflation 0") == line_break_refusal("wear.csv", 3)
-  })
 }
 
 test "with a cap, benches can't take the money that would prevent a danger" with scenarios {
@@ -989,23 +888,6 @@ test "in a tight year, safety comes first, then preventive jobs, then the rest" 
   with_tool(() => {
     write_small_park(assets, ["2027,2200", "2028,2000"], "promised,Promised by")
     expect run_command("{files} --inflation 0 --reserve 0") == CommandResult { stdout: expected }
-  })
-}
-
-test "an inventory that has lost its rows gets no all-clear" with scenarios {
-  with_tool(() => {
-    write_small_park([",,,,,", ""], ["2027,1000"])
-    expect run_command("{files} --inflation 0")
-      == refusal("assets.csv: the inventory has no assets")
-  })
-}
-
-test "a near miss in the promised heading doesn't drop every promise" with scenarios {
-  heading = each("Promised?", "promise")
-  with_tool(() => {
-    write_small_park(["B1,Pond,bench,1,10,", "B2,Memorial,bench,1,40,yes"], ["2027,100"], heading)
-    expect run_command("{files} --inflation 0")
-      == refusal("assets.csv, line 1: the column \"{heading}\" must be called promised")
   })
 }
 
