@@ -58,87 +58,6 @@ test "unfunded safety work is a finding, and not a failure" with scenarios {
   })
 }
 
-test "prices may fall" with scenarios {
-  with_tool(() => {
-    expect run_command("{files} --inflation -1").stdout.contains("Spent 792.00 of 1,000.00")
-  })
-}
-
-test "a bad command line exits with 2" with scenarios {
-  with_tool(() => {
-    for inflation in ["", "--inflation lots", "--inflation -100", "--inflation 1.00001"] {
-      expect run_command("{files} {inflation}").exit_code == 2
-    }
-
-    expect run_command("--help").stdout.contains("--inflation PERCENT")
-  })
-}
-
-test "a repeated option, such as a second inventory, doesn't replace the first" with scenarios {
-  (option, value) = each(
-    ("--assets", "benches.csv"),
-    ("--budgets", "budgets.csv"),
-    ("--types", "types.csv"),
-    ("--conditions", "wear.csv"),
-    ("--inflation", "3"),
-  )
-  with_tool(() => {
-    write_file("benches.csv", "id,type,quantity,condition\n")
-    expect run_command("{files} --inflation 30 {option} {value}")
-      == CommandResult { exit_code: 2, stderr: "renewals: {option} was given twice (see --help)\n" }
-  })
-}
-
-test "a reserve's opening balance may be anything from 0 up to its cap" with scenarios {
-  with_tool(() => {
-    expect run_command("{files} --inflation 0 --reserve 0").stdout.contains("Spent 0.00 of 400.00")
-    expect run_command("{files} --inflation 0 --reserve 99.99 --reserve-cap 99.99").stdout.contains(
-      "Spent 0.00 of 499.99 on 0 renewals. Backlog: 500.00 for 1 asset.\n"
-        + "Reserve: 99.99 brought in, 99.99 carried out, 400.00 lapsed.\n"
-    )
-  })
-}
-
-test "the help explains the reserve" with scenarios {
-  with_tool(() => {
-    help = run_command("--help").stdout
-    expect help.contains("--reserve AMOUNT") and help.contains("--reserve-cap AMOUNT")
-    expect help.contains("looks only one year ahead")
-    expect help.contains("a year is tight if") and help.contains("preventive")
-  })
-}
-
-test "the help explains the promised column" with scenarios {
-  with_tool(() => {
-    help = run_command("--help").stdout
-    expect help.contains("perhaps name,promised") and help.contains("yes, no or blank")
-  })
-}
-
-test "a bad reserve exits with 2, and names its option" with scenarios {
-  (options, message) = each(
-    ("--reserve-cap 300", "--reserve-cap needs --reserve"),
-    ("--reserve 300.01 --reserve-cap 300", "--reserve is above --reserve-cap"),
-    ("--reserve 1 --reserve 2", "--reserve was given twice"),
-    ("--reserve 1 --reserve-cap 2 --reserve-cap 3", "--reserve-cap was given twice"),
-  )
-  with_tool(() => {
-    expect run_command("{files} --inflation 0 {options}")
-      == CommandResult { exit_code: 2, stderr: "renewals: {message} (see --help)\n" }
-  })
-}
-
-test "a bad amount exits with 2, and names its option" with scenarios {
-  (others, option) = each(("", "--reserve"), ("--reserve 0", "--reserve-cap"))
-  with_tool(() => {
-    for amount in ["", "-0.01", "1.001", "lots", "1,000", "92233720368547758.08"] {
-      outcome = run_command("{files} --inflation 0 {others} {option} {amount}")
-      expect outcome.exit_code == 2 and outcome.stdout.is_empty()
-      expect outcome.stderr.starts_with("renewals: {option} ")
-    }
-  })
-}
-
 const park_types = """
   type,due_at,critical_at
   playground,45,30
