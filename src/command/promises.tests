@@ -321,3 +321,33 @@ test "a promised bench can't take the money for a dangerous playground" with sce
     """
   expect park.run("--inflation 0") == CommandResult { stdout: expected }
 }
+
+test "a yes under a heading that only has promis inside it is no promise, and no near miss"
+    with scenarios {
+  park = Park {
+    tables,
+    assets: """
+      id,name,type,quantity,condition,compromised
+      B1,Pond,bench,1,10,no
+      B2,Gate,bench,1,40,yes
+      """,
+    budgets: "year,budget\n2027,100",
+  }
+
+  expected = """
+    == 2027 ==
+    Status    Asset  Type   Condition  Due since    Cost  Name
+    renewed   B1     bench         10       2027  100.00  Pond
+    deferred  B2     bench         40       2027  100.00  Gate
+
+    Spent 100.00 of 100.00 on 1 renewal. Backlog: 100.00 for 1 asset.
+
+    == Summary ==
+    Year  Budget   Spent  Unspent  Backlog  Renewed  Deferred  Unfunded safety
+    2027  100.00  100.00     0.00   100.00        1         1                0
+
+    No safety-critical work goes unfunded.
+
+    """
+  expect park.run("--inflation 0") == CommandResult { stdout: expected }
+}
