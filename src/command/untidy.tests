@@ -1,62 +1,14 @@
-// These tests run the real main on a simulated machine.
+// Generates good parks, lays their files out untidily, and expects that to change nothing.
+
 import random
 import unicode
-import server/scenarios { CommandResult, run_command, write_file }
-import ./assets { AssetType, Band, Condition, Decline, Measure, Threshold }
-import ./forecast { Budgets }
-import ./money { Amount, Money }
-import ./prices { Percent }
-
-const files = "--assets assets.csv --budgets budgets.csv --types types.csv --conditions wear.csv"
-
-fn with_tool(scene: fn()) {
-  inputs: [(Str, [u8])] = [
-    ("assets.csv", "id,type,quantity,condition\nP1,path,10,30\n"),
-    ("budgets.csv", "year,budget\n2027,400\n2028,1000\n"),
-    ("types.csv", "type,due_at,critical_at\npath,40,20\n"),
-    ("wear.csv", "type,up_to,decline,cost\npath,100,10,50\npath,20,10,80\n"),
-  ]
-  scenarios.run(main, autostart: false, files: inputs, scene)
-}
-
-fn refusal(message: Str) -> CommandResult {
-  CommandResult { exit_code: 1, stderr: "renewals: {message}\n" }
-}
-
-test "a deferred path is renewed the next year, as safety work" with scenarios {
-  expected = """
-    == 2027 ==
-    Status    Asset  Type  Condition  Due since    Cost  Name
-    deferred  P1     path         30       2027  500.00
-
-    Spent 0.00 of 400.00 on 0 renewals. Backlog: 500.00 for 1 asset.
-
-    == 2028 ==
-    Status            Asset  Type  Condition  Due since    Cost  Name
-    renewed (safety)  P1     path         20       2027  820.00
-
-    Spent 820.00 of 1,000.00 on 1 renewal. Backlog: 0.00 for 0 assets.
-
-    == Summary ==
-    Year    Budget   Spent  Unspent  Backlog  Renewed  Deferred  Unfunded safety
-    2027    400.00    0.00   400.00   500.00        0         1                0
-    2028  1,000.00  820.00   180.00     0.00        1         0                0
-
-    No safety-critical work goes unfunded.
-
-    """
-  with_tool(() => {
-    expect run_command("{files} --inflation 2.5") == CommandResult { stdout: expected }
-  })
-}
-
-test "unfunded safety work is a finding, and not a failure" with scenarios {
-  with_tool(() => {
-    outcome = run_command("{files} --inflation 30")
-    expect outcome.exit_code == 0
-    expect outcome.stdout.ends_with("P1     path  2028         STILL UNFUNDED, needs 1,040.00\n")
-  })
-}
+import server/scenarios { CommandResult }
+import ../assets { Asset, AssetType, Band, Condition, Decline, Measure, Threshold }
+import ../forecast { Budgets, forecast }
+import ../money { Amount, Money }
+import ../prices { Percent }
+import ../report
+import ./park { Park, Tables, refusal }
 
 // A good park, with sizes that a real one could have, in hundredths.
 type Cents = Int where 0 <= it <= 1_000_000_000
@@ -98,9 +50,9 @@ fn in_any_case(text: Str, edit rng: random.Rng) -> Text {
   if rng.below(2) == 0 { text.upper_ascii() } else { text }
 }
 
-// Writes the file as a person might keep it: its rows and columns in any order, with a column of
+// A file as a person might keep it: its rows and columns in any order, with a column of
 // notes, blank rows, stray spaces and either line ending.
-fn write_untidily(file: Str, header: Str, take rows: List<List<Text>>, edit rng: random.Rng) {
+fn untidy_file(header: Str, take rows: List<List<Text>>, edit rng: random.Rng) -> Text {
   var names = List<Text>()
   for name in header.split(',') { names.push(in_any_case(name, edit rng)) }
   var columns = List.filled_by(names.size + 1, at => at)
@@ -122,10 +74,15 @@ fn write_untidily(file: Str, header: Str, take rows: List<List<Text>>, edit rng:
     text.add(cells.join(",") + ending)
   }
 
-  write_file(file, text)
+  text
 }
 
-fn write_park(kinds: [AssetType], assets: [Asset], budgets: Budgets, edit rng: random.Rng) {
+fn untidy_park(
+  kinds: [AssetType],
+  assets: [Asset],
+  budgets: Budgets,
+  edit rng: random.Rng,
+) -> Park {
   var type_rows = List<List<Text>>(), band_rows = List<List<Text>>()
   for kind in kinds {
     critical_at = if kind.critical_at is some(limit) {
@@ -161,10 +118,14 @@ fn write_park(kinds: [AssetType], assets: [Asset], budgets: Budgets, edit rng: r
     budget_rows.push(["{budgets.first_year + elapsed}", amount.text()])
   }
 
-  write_untidily("types.csv", "type,due_at,critical_at", type_rows, edit rng)
-  write_untidily("wear.csv", "type,up_to,decline,cost", band_rows, edit rng)
-  write_untidily("assets.csv", asset_header, asset_rows, edit rng)
-  write_untidily("budgets.csv", "year,budget", budget_rows, edit rng)
+  Park {
+    tables: Tables {
+      types: untidy_file("type,due_at,critical_at", type_rows, edit rng),
+      conditions: untidy_file("type,up_to,decline,cost", band_rows, edit rng),
+    },
+    assets: untidy_file(asset_header, asset_rows, edit rng),
+    budgets: untidy_file("year,budget", budget_rows, edit rng),
+  }
 }
 
 test "a good park is accepted, and its report doesn't depend on how its files are laid out" (
@@ -197,13 +158,10 @@ test "a good park is accepted, and its report doesn't depend on how its files ar
     years.map(year => report.year_section(assets, year)).join("") + report.summary(assets, years)
 
   var rng = random.new(seed)
-  with_tool(() => {
-    write_park(kinds, assets, budgets, edit rng)
-    outcome = run_command("{files} --inflation {inflation}")
-    if assets.is_empty() {
-      expect outcome == refusal("assets.csv: the inventory has no assets")
-    } else {
-      expect outcome == CommandResult { stdout: expected }
-    }
-  })
+  outcome = untidy_park(kinds, assets, budgets, edit rng).run("--inflation {inflation}")
+  if assets.is_empty() {
+    expect outcome == refusal("assets.csv: the inventory has no assets")
+  } else {
+    expect outcome == CommandResult { stdout: expected }
+  }
 }
