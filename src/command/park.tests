@@ -1,5 +1,6 @@
 // The tests in this folder run the real command on a simulated machine, and this is how they give
-// it a park. Each file of tests has its tables of wear and prices at the top.
+// it a park. Each file of tests has its tables of wear and prices at the top, and a test that needs
+// others gives them itself.
 
 import server/scenarios { CommandResult, run_command }
 import ../main

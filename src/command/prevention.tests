@@ -181,3 +181,59 @@ test "in a tight year, safety comes first, then preventive jobs, then the rest" 
     """
   expect park.run("--inflation 0 --reserve 0") == CommandResult { stdout: expected }
 }
+
+test "a promised job that's held back gets no second turn, though an unpromised one is renewed"
+    with scenarios {
+  // Renewing the path for 100 would spare next year only 90.
+  types = """
+    type,due_at,critical_at
+    playground,45,30
+    path,40,20
+    bench,45,never
+    """
+  conditions = """
+    type,up_to,decline,cost
+    playground,100,10,600
+    playground,30,10,1500
+    path,100,10,100
+    path,20,10,90
+    bench,100,5,50
+    """
+  park = Park {
+    tables: Tables { types, conditions },
+    assets: """
+      id,name,type,quantity,condition,promised
+      PA1,Lakeside,path,1,30,yes
+      P1,Elm,playground,1,35,
+      B1,Pond,bench,1,40,
+      """,
+    budgets: "year,budget\n2027,750\n2028,0",
+  }
+
+  expected = """
+    == 2027 ==
+    Status             Asset  Type        Condition  Due since    Cost  Name
+    renewed            P1     playground         35       2027  600.00  Elm
+    renewed            B1     bench              40       2027   50.00  Pond
+    deferred (saving)  PA1    path               30       2027  100.00  Lakeside
+
+    Spent 650.00 of 750.00 on 2 renewals. Backlog: 100.00 for 1 asset.
+    Reserve: 0.00 brought in, 100.00 carried out, 0.00 lapsed.
+
+    == 2028 ==
+    Status            Asset  Type  Condition  Due since   Cost  Name
+    renewed (safety)  PA1    path         20       2027  90.00  Lakeside
+
+    Spent 90.00 of 100.00 on 1 renewal. Backlog: 0.00 for 0 assets.
+    Reserve: 100.00 brought in, 10.00 carried out, 0.00 lapsed.
+
+    == Summary ==
+    Year  Budget  Brought in   Spent  Carried out  Lapsed  Backlog  Renewed  Deferred  Unfunded safety
+    2027  750.00        0.00  650.00       100.00    0.00   100.00        2         1                0
+    2028    0.00      100.00   90.00        10.00    0.00     0.00        1         0                0
+
+    No safety-critical work goes unfunded.
+
+    """
+  expect park.run("--inflation 0 --reserve 0") == CommandResult { stdout: expected }
+}

@@ -51,6 +51,22 @@ test "an inventory that has lost its rows gets no all-clear" with scenarios {
   expect park.run("--inflation 0") == refusal("assets.csv: the inventory has no assets")
 }
 
+test "a year that's missing from the budgets is named" with scenarios {
+  park = Park { ..good, budgets: "year,budget\n2027,100\n2029,100\n" }
+  expect park.run("--inflation 0")
+    == refusal("budgets.csv: 2028 is missing (give 0 for a year with no money)")
+}
+
+test "an id that's repeated in another case is refused, with both lines" with scenarios {
+  assets = """
+    id,name,type,quantity,condition
+    B1,Pond,bench,1,10
+    b1,Gate,bench,1,20
+    """
+  expect Park { ..good, assets }.run("--inflation 0")
+    == refusal(`assets.csv, line 3: the id "b1" is already on line 2`)
+}
+
 test "a pair of ditto marks can't hide a dangerous asset" with scenarios {
   assets = """
     id,type,quantity,condition,notes
