@@ -71,3 +71,7 @@ pub data Asset {
   condition: Condition,       // This is its condition in the first budget year.
   is_promised: Bool = false,  // This is whether its first renewal has been promised.
 }
+
+// An asset at the start of a year. `deferred_since` is none unless it's in last year's backlog.
+// `is_promised` is whether it has a promise that's still to be kept.
+pub data State { condition: Condition, deferred_since: Int? = none, is_promised: Bool }

@@ -2,7 +2,7 @@
 
 part saving
 
-import ./assets { Asset, Condition, new_condition }
+import ./assets { Asset, State, new_condition }
 import ./funding { Job, Plan, ahead_of, cents, critical_cents, fund, safety_waits_only_for_money }
 import ./money { Amount, Money, is_too_much }
 import ./outlook {
@@ -16,10 +16,6 @@ pub type CalendarYear = Int where 1 <= it <= 9999
 
 // One amount for each year from `first_year` on, in that year's own money.
 pub data Budgets { first_year: CalendarYear, amounts: List<Money> }
-
-// An asset at the start of a year. `deferred_since` is none unless it's in last year's backlog.
-// `is_promised` is whether it has a promise that's still to be kept.
-pub data State { condition: Condition, deferred_since: Int? = none, is_promised: Bool }
 
 pub data Year {
   number: Int,

@@ -1,8 +1,7 @@
 // Works out what next year's safety work would cost, and what each renewal would spare it.
 
 import big { Integer }
-import ./assets { Asset, Condition, new_condition }
-import ./forecast { State }
+import ./assets { Asset, Condition, State, new_condition }
 import ./funding { Job, cents, gap_after, shortfall_after }
 import ./money { Money }
 import ./prices { PriceIndex }
