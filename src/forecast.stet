@@ -2,6 +2,9 @@
 
 part saving
 
+import ./assessment {
+  TooCostly, assess, dearest_cents, is_assessment, is_job_for, marks_prevention, worst_case_cents,
+}
 import ./assets { Asset, State, new_condition }
 import ./funding { Job, Plan, ahead_of, cents, critical_cents, fund, safety_waits_only_for_money }
 import ./money { Amount, Money, is_too_much }
@@ -29,99 +32,8 @@ pub data Year {
   next: ProofOnly<NextYear?>,
 }
 
-// A price, a backlog or the shortfall for this year is more than Money can hold.
-pub data TooCostly { year: Int }
-
 // This year's budget and the reserve that it brings in add up to more than Money can hold.
 pub data TooRich { year: Int }
-
-// Whether the job is this asset's, as it stands and is priced in this year.
-spec fn is_job_for(job: Job, asset: Asset, state: State, year: Int, prices: PriceIndex) -> Bool {
-  job.condition == state.condition
-    and asset.kind.urgency(state.condition) == job.urgency
-    and job.due_since == (state.deferred_since else year)
-    and job.is_promised == state.is_promised
-    and prices.is_price(job.cost, asset.kind.band(state.condition).unit_cost, asset.quantity)
-    and job.cost.units == prices.cents(asset.kind.band(state.condition).unit_cost, asset.quantity)
-}
-
-// Whether there's one job for each asset that's due, and no other.
-spec fn is_assessment(
-  jobs: [Job],
-  assets: [Asset],
-  states: [State],
-  year: Int,
-  prices: PriceIndex,
-) -> Bool {
-  states.size == assets.size
-    and every job in jobs {
-      job.asset < assets.size
-        and is_job_for(job, assets[job.asset], states[job.asset], year, prices)
-    }
-    and every at in 0..assets.size {
-      jobs.count(job => job.asset == at)
-        == Int(assets[at].kind.urgency(states[at].condition) is not none)
-    }
-}
-
-// Whether the preventive jobs are just those that avert a danger in a tight year.
-spec fn marks_prevention(jobs: [Job], assets: [Asset], is_tight_year: Bool) -> Bool {
-  every job in jobs {
-    job.is_preventive == (is_tight_year and averts_danger(job, assets))
-  }
-}
-
-// The most that renewing this asset could cost, whatever its condition.
-spec fn dearest_cents(asset: Asset, prices: PriceIndex) -> Int {
-  claim result >= 0
-  claim every band in asset.kind.bands { prices.cents(band.unit_cost, asset.quantity) <= result }
-
-  var dearest = 0
-  for band in asset.kind.bands {
-    dearest = max(dearest, prices.cents(band.unit_cost, asset.quantity))
-  }
-
-  dearest
-}
-
-// What it would cost to renew every asset at once, each at its dearest.
-spec fn worst_case_cents(assets: [Asset], prices: PriceIndex) -> Int {
-  assets.sum(asset => dearest_cents(asset, prices))
-}
-
-fn assess(
-  assets: [Asset],
-  states: [State],
-  year: Int,
-  prices: PriceIndex,
-  is_tight_year: Bool,
-) -> List<Job> {
-  require states.size == assets.size
-  claim if succeeds { is_assessment(result, assets, states, year, prices) }
-  claim if succeeds { marks_prevention(result, assets, is_tight_year) }
-  claim if succeeds { cents(result) <= worst_case_cents(assets, prices) }
-  claim if fails costly {
-    costly.year == year and is_too_much(worst_case_cents(assets, prices))
-  }
-
-  var jobs = List<Job>()
-  for at, asset in assets {
-    invariant is_assessment(jobs, assets[..at], states[..at], year, prices)
-    invariant cents(jobs) <= worst_case_cents(assets[..at], prices)
-
-    State { condition, deferred_since, is_promised } = states[at]
-    urgency = asset.kind.urgency(condition) else continue
-    cost = prices.price(asset.kind.band(condition).unit_cost, asset.quantity)
-      else fail TooCostly { year }
-    due_since = deferred_since else year
-    is_preventive = is_tight_year
-      and urgency is :routine
-      and asset.kind.urgency(asset.kind.worn(condition)) == :critical
-    jobs.push(Job { asset: at, condition, urgency, due_since, cost, is_promised, is_preventive })
-  }
-
-  jobs
-}
 
 fn total_cost(jobs: [Job]) -> Money? {
   claim if result is some(total) { total.units == cents(jobs) }

@@ -1,8 +1,9 @@
 import cli
 import io
 import system
+import ./assessment { TooCostly }
 import ./assets { Asset }
-import ./forecast { TooCostly, TooRich, Year, forecast, is_history }
+import ./forecast { TooRich, Year, forecast, is_history }
 import ./input
 import ./money { Money }
 import ./prices { Inflation }
