@@ -1,8 +1,9 @@
 // Finds the runs of years in which safety-critical work goes unfunded.
 
 import ./assets { Asset }
-import ./forecast { Year, deferred_work_comes_back, due_since_is_when_the_wait_began, is_history }
+import ./forecast { deferred_work_comes_back, due_since_is_when_the_wait_began, is_history }
 import ./funding { Job, Plan }
+import ./planning { Year }
 
 pub fn unfunded_critical(plan: Plan) -> List<Job> {
   claim every job in plan.deferred { result.has(job) == (job.urgency is :critical) }

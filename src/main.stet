@@ -3,9 +3,10 @@ import io
 import system
 import ./assessment { TooCostly }
 import ./assets { Asset }
-import ./forecast { TooRich, Year, forecast, is_history }
+import ./forecast { forecast, is_history }
 import ./input
 import ./money { Money }
+import ./planning { TooRich, Year }
 import ./prices { Inflation }
 import ./report
 import ./reserve { Reserve }

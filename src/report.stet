@@ -3,9 +3,10 @@
 import unicode { Align, format_table }
 import ./assets { Asset, Urgency }
 import ./exposures { Exposure, are_all_exposures, exposures, unfunded_critical }
-import ./forecast { Year, is_history }
+import ./forecast { is_history }
 import ./funding { Job, Plan }
 import ./money { Money }
+import ./planning { Year }
 import ./reserve { Movement }
 
 fn money_text(amount: Money) -> Text { amount.text().with_commas() }
