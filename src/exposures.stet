@@ -1,8 +1,8 @@
 // Finds the runs of years in which safety-critical work goes unfunded.
 
 import ./assets { Asset }
-import ./forecast { deferred_work_comes_back, due_since_is_when_the_wait_began, is_history }
 import ./funding { Job, Plan }
+import ./history { deferred_work_comes_back, due_since_is_when_the_wait_began, is_history }
 import ./planning { Year }
 
 pub fn unfunded_critical(plan: Plan) -> List<Job> {

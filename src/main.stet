@@ -3,7 +3,8 @@ import io
 import system
 import ./assessment { TooCostly }
 import ./assets { Asset }
-import ./forecast { forecast, is_history }
+import ./forecast { forecast }
+import ./history { is_history }
 import ./input
 import ./money { Money }
 import ./planning { TooRich, Year }

@@ -3,8 +3,8 @@
 import unicode { Align, format_table }
 import ./assets { Asset, Urgency }
 import ./exposures { Exposure, are_all_exposures, exposures, unfunded_critical }
-import ./forecast { is_history }
 import ./funding { Job, Plan }
+import ./history { is_history }
 import ./money { Money }
 import ./planning { Year }
 import ./reserve { Movement }

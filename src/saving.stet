@@ -1,6 +1,18 @@
 // What mustn't happen to a planner who keeps a reserve. These are proofs, and none of them runs.
 
-part of forecast
+import ./assessment { is_assessment }
+import ./assets { Asset }
+import ./forecast { Budgets, is_forecast }
+import ./funding { Job, ahead_of, cents, critical_cents, safety_waits_only_for_money }
+import ./history { is_history }
+import ./outlook {
+  NextYear, are_separate, averts_danger, is_tight, job_count, next_safety_cents, outlook_is_true,
+  safety_cents, true_shortfall,
+}
+import ./planning { Year, looks_ahead }
+import ./prices { Inflation, same_year_same_prices }
+import ./reserve { Reserve }
+import ./wear { leads_to }
 
 // Over a whole forecast, no cent appears or vanishes.
 pub proof fn every_cent_is_accounted_for(
