@@ -6,7 +6,7 @@ import ./funding { cents }
 import ./history { is_history }
 import ./money { Money, is_too_much }
 import ./outlook { NextYear }
-import ./planning { TooRich, Year, is_balanced, looks_ahead, plan_year }
+import ./planning { Terms, TooRich, Year, is_balanced, looks_ahead, plan_year }
 import ./prices { Inflation, PriceIndex }
 import ./reserve { Reserve }
 import ./wear { states_after }
@@ -61,6 +61,26 @@ pub spec fn is_forecast(
     }
 }
 
+// The terms of the year that's `elapsed` after the first, which begins with this reserve.
+fn terms_for(elapsed: Size, budgets: Budgets, inflation: Inflation, reserve: Reserve?) -> Terms {
+  require elapsed < budgets.amounts.size
+
+  next: NextYear? = if reserve is some(Reserve { cap, .. })
+      and budgets.amounts.get(elapsed + 1) is some(budget) {
+    NextYear { prices: PriceIndex.after(elapsed + 1, inflation), budget, cap }
+  } else {
+    none
+  }
+
+  Terms {
+    number: budgets.first_year + elapsed,
+    budget: budgets.amounts[elapsed],
+    prices: PriceIndex.after(elapsed, inflation),
+    reserve,
+    next,
+  }
+}
+
 pub fn forecast(
   assets: [Asset],
   budgets: Budgets,
@@ -93,7 +113,7 @@ pub fn forecast(
   claim terminates
 
   var years = List<Year>(), reserve = opening
-  for elapsed, budget in budgets.amounts {
+  for elapsed in 0..budgets.amounts.size {
     invariant years.size == elapsed and is_forecast(years, assets, budgets, inflation, opening)
     invariant reserve == reserve_after(years, opening)
     invariant (reserve is none) == (opening is none)
@@ -106,19 +126,8 @@ pub fn forecast(
         assets.map(asset => State { condition: asset.condition, is_promised: asset.is_promised })
     }
 
-    prices = PriceIndex.after(elapsed, inflation)
-    next: NextYear? = if opening is some(Reserve { cap, .. })
-        and budgets.amounts.get(elapsed + 1) is some(amount) {
-      NextYear { prices: PriceIndex.after(elapsed + 1, inflation), budget: amount, cap }
-    } else {
-      none
-    }
-
-    year = plan_year(assets, states, budgets.first_year + elapsed, budget, prices, reserve, next)
-    if year.reserve is some(movement) {
-      reserve = Reserve { balance: movement.carried_out, cap: opening?.cap }
-    }
-
+    year = plan_year(assets, states, terms_for(elapsed, budgets, inflation, reserve))
+    if reserve is some(held) and year.reserve is some(movement) { reserve = held.after(movement) }
     years.push(year)
   }
 

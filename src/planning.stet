@@ -11,7 +11,16 @@ import ./outlook {
   true_shortfall,
 }
 import ./prices { PriceIndex }
-import ./reserve { Movement, Reserve, carried, carried_cents }
+import ./reserve { Movement, Reserve, carried_cents, total_funds }
+
+// What a year has to work with, whatever state the park is in.
+pub data Terms {
+  number: Int,
+  budget: Money,
+  prices: PriceIndex,
+  reserve: Reserve?,  // This is none in a forecast with no reserve.
+  next: NextYear?,    // This is none with no reserve and in the last year.
+}
 
 pub data Year {
   number: Int,
@@ -96,52 +105,41 @@ proof fn shortfall_is_true(assets: [Asset], states: [State], plan: Plan, next: N
   }
 }
 
-pub fn plan_year(
-  assets: [Asset],
-  take states: List<State>,
-  number: Int,
-  budget: Money,
-  take prices: PriceIndex,
-  reserve: Reserve?,
-  next: NextYear?,
-) -> Year {
+pub fn plan_year(assets: [Asset], take states: List<State>, terms: Terms) -> Year {
   claim if succeeds {
-    result.number == number
+    result.number == terms.number
       and result.states == states
-      and result.budget == budget
-      and result.prices == prices
-      and is_balanced(result, reserve)
-      and result.next == next
+      and result.budget == terms.budget
+      and result.prices == terms.prices
+      and is_balanced(result, terms.reserve)
+      and result.next == terms.next
       and looks_ahead(result, assets)
       and result.backlog.units == cents(result.plan.deferred)
-      and is_assessment(result.jobs(), assets, states, number, prices)
+      and is_assessment(result.jobs(), assets, states, terms.number, terms.prices)
   }
 
   claim if fails TooCostly(costly) {
-    (costly.year == number and is_too_much(worst_case_cents(assets, prices)))
-      or (costly.year == number + 1
-        and next is some(ahead)
+    (costly.year == terms.number and is_too_much(worst_case_cents(assets, terms.prices)))
+      or (costly.year == terms.number + 1
+        and terms.next is some(ahead)
         and is_too_much(worst_case_cents(assets, ahead.prices)))
   }
 
   claim if fails TooRich(rich) {
-    rich.year == number
-      and reserve is some(opening)
-      and is_too_much(budget.units + opening.balance.units)
+    rich.year == terms.number
+      and terms.reserve is some(opening)
+      and is_too_much(terms.budget.units + opening.balance.units)
   }
 
-  funds = budget.checked_add(reserve?.balance else 0) else fail TooRich { year: number }
+  Terms { number, budget, prices, reserve, next } = terms
+  funds = total_funds(budget, reserve) else fail TooRich { year: number }
   outlook = next.map(ahead => look_ahead(assets, states, ahead))
   is_tight_year = outlook?.is_tight() else false
   plan = fund(assess(assets, states, number, prices, is_tight_year), funds, outlook)
   backlog = total_cost(plan.deferred) else fail TooCostly { year: number }
   proof shortfall_is_true(assets, states, plan, next)
   shortfall = Amount.units(plan.shortfall.to_int() else fail TooCostly { year: number + 1 })
-  movement = reserve.map(opening => {
-    carried_out = carried(plan.unspent, opening.cap)
-    Movement { brought_in: opening.balance, carried_out, lapsed: plan.unspent - carried_out }
-  })
-
+  movement = reserve.map(opening => opening.movement(plan.unspent))
   Year {
     number,
     states,

@@ -21,6 +21,22 @@ pub fn carried(unspent: Money, cap: Money?) -> Money {
   min(unspent, cap else unspent)
 }
 
+// What a year has to spend, or none if that's more than Money can hold.
+pub fn total_funds(budget: Money, reserve: Reserve?) -> Money? {
+  budget.checked_add(reserve?.balance else 0)
+}
+
+// What becomes of the reserve in a year that leaves this much unspent.
+pub fn Reserve.movement(self, unspent: Money) -> Movement {
+  carried_out = carried(unspent, @cap)
+  Movement { brought_in: @balance, carried_out, lapsed: unspent - carried_out }
+}
+
+// The reserve as the next year begins.
+pub fn Reserve.after(self, movement: Movement) -> Reserve {
+  Reserve { balance: movement.carried_out, cap: @cap }
+}
+
 // Next year's safety work, as this year's funding sees it. It's in cents, with no limit on their
 // size, because it includes prices that this year's work may keep from ever coming up.
 pub data Outlook {
