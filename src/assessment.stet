@@ -21,7 +21,6 @@ pub spec fn is_job_for(
     and asset.kind.urgency(state.condition) == job.urgency
     and job.due_since == (state.deferred_since else year)
     and job.is_promised == state.is_promised
-    and prices.is_price(job.cost, asset.kind.band(state.condition).unit_cost, asset.quantity)
     and job.cost.units == prices.cents(asset.kind.band(state.condition).unit_cost, asset.quantity)
 }
 

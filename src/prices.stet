@@ -48,6 +48,18 @@ pub spec fn PriceIndex.cents(self, unit_cost: Money, quantity: Quantity) -> Int 
   (2 * @numerator.value() * unit_cost.units * quantity.units + divisor) / (2 * divisor)
 }
 
+// Other modules' claims use `cents`, since it can be added up. This checks its formula against the
+// library's definition of rounding.
+pub proof fn cents_are_the_price(
+  prices: PriceIndex,
+  price: Money,
+  unit_cost: Money,
+  quantity: Quantity,
+) {
+  claim (price.units == prices.cents(unit_cost, quantity))
+    == prices.is_price(price, unit_cost, quantity)
+}
+
 pub fn PriceIndex.price_in_cents(self, unit_cost: Money, quantity: Quantity) -> Integer {
   claim result.value() == @cents(unit_cost, quantity)
 
