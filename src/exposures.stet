@@ -1,16 +1,16 @@
 // Finds the runs of years in which safety-critical work goes unfunded.
 
 import ./assets { Asset }
-import ./funding { Job, Plan }
+import ./funding { Job, Plan, jobs_of }
 import ./history { deferred_work_comes_back, due_since_is_when_the_wait_began, is_history }
 import ./planning { Year }
 
 pub fn unfunded_critical(plan: Plan) -> List<Job> {
-  claim every job in plan.deferred { result.has(job) == (job.urgency is :critical) }
-  claim every job in result { plan.deferred.has(job) }
-  claim result.size == plan.deferred.count(job => job.urgency is :critical)
+  claim every job in jobs_of(plan.deferred) { result.has(job) == (job.urgency is :critical) }
+  claim every job in result { jobs_of(plan.deferred).has(job) }
+  claim result.size == jobs_of(plan.deferred).count(job => job.urgency is :critical)
 
-  plan.deferred.filter(job => job.urgency is :critical)
+  plan.deferred.filter_map(left => if left.job.urgency is :critical { left.job } else { none })
 }
 
 // A run of years in which one job was safety-critical and unfunded. `job` is as in the last of
@@ -24,7 +24,7 @@ pub spec fn Exposure.covers(self, year: Year, job: Job) -> Bool {
 }
 
 spec fn leaves_unsafe(year: Year, at: Int) -> Bool {
-  year.plan.deferred.any(job => job.asset == at and job.urgency is :critical)
+  year.deferred_jobs().any(job => job.asset == at and job.urgency is :critical)
 }
 
 // Whether the asset really is left unsafe in each of these years.
@@ -34,7 +34,7 @@ pub spec fn Exposure.is_real(self, years: [Year]) -> Bool {
   last = @last_year - years[0].number
   0 <= first <= last < years.size
     and @job.urgency is :critical
-    and years[last].plan.deferred.has(@job)
+    and years[last].deferred_jobs().has(@job)
     and every elapsed in first..last { leaves_unsafe(years[elapsed], @job.asset) }
 }
 
@@ -48,7 +48,7 @@ pub spec fn Exposure.ends_only_by_renewal(self, years: [Year]) -> Bool {
 // Whether these cover every safety-critical job that goes unfunded, and each of them is true.
 pub spec fn are_all_exposures(found: [Exposure], years: [Year]) -> Bool {
   every year in years {
-    every job in year.plan.deferred {
+    every job in year.deferred_jobs() {
       if job.urgency is :critical { found.any(exposure => exposure.covers(year, job)) }
     }
   }
@@ -66,13 +66,15 @@ pub fn exposures(years: [Year], assets: ProofOnly<[Asset]>) -> List<Exposure> {
   var by_job = Map<(Size, Int), Exposure>()
   for elapsed, year in years {
     invariant are_real(by_job, years, elapsed)
-    invariant every done in 0..elapsed { are_noted(by_job, years[done], years[done].plan.deferred) }
+    invariant every done in 0..elapsed {
+      are_noted(by_job, years[done], years[done].deferred_jobs())
+    }
 
     unfunded = unfunded_critical(year.plan)
     for at, job in unfunded {
       invariant are_real(by_job, years, elapsed + 1)
       invariant every done in 0..elapsed {
-        are_noted(by_job, years[done], years[done].plan.deferred)
+        are_noted(by_job, years[done], years[done].deferred_jobs())
       }
 
       invariant are_noted(by_job, year, unfunded[..at])
@@ -122,7 +124,7 @@ proof fn run_is_unbroken(
 ) {
   require is_history(years, assets) and so_far.is_real(years)
   require elapsed < years.size and so_far.last_year <= years[elapsed].number
-  require years[elapsed].plan.deferred.has(job)
+  require years[elapsed].deferred_jobs().has(job)
   require job.asset == so_far.job.asset and job.due_since == so_far.job.due_since
 
   spec last = so_far.last_year - years[0].number
@@ -150,7 +152,7 @@ proof fn unsafe_again(assets: [Asset], years: [Year], elapsed: Size, at: Size) {
   require leaves_unsafe(years[elapsed], at) and years[elapsed + 1].defers(at)
   claim leaves_unsafe(years[elapsed + 1], at)
 
-  if years[elapsed].plan.deferred.first_where(job => job.asset == at and job.urgency is :critical)
+  if years[elapsed].deferred_jobs().first_where(job => job.asset == at and job.urgency is :critical)
       is some(job) {
     deferred_work_comes_back(assets, years, elapsed, job)
   }
@@ -165,7 +167,10 @@ proof fn only_renewal_ends_a_run(
 ) {
   require is_history(years, assets) and exposure.is_real(years)
   require by_job.get((exposure.job.asset, exposure.job.due_since)) == exposure
-  require every done in 0..years.size { are_noted(by_job, years[done], years[done].plan.deferred) }
+  require every done in 0..years.size {
+    are_noted(by_job, years[done], years[done].deferred_jobs())
+  }
+
   claim exposure.ends_only_by_renewal(years)
 
   spec last = exposure.last_year - years[0].number

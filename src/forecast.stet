@@ -54,7 +54,7 @@ pub spec fn is_forecast(
         and year.budget == budgets.amounts[elapsed]
         and (year.reserve is none) == (opening is none)
         and is_balanced(year, reserve_after(years[..elapsed], opening))
-        and year.backlog.units == cents(year.plan.deferred)
+        and year.backlog.units == cents(year.deferred_jobs())
         and year.prices.is_after(elapsed, inflation)
         and is_next(year.next, elapsed, budgets, inflation, opening)
         and looks_ahead(year, assets)

@@ -6,12 +6,14 @@ import ./samples { asset, bench, playground }
 
 fn from_2027(take amounts: List<Money>) -> Budgets { Budgets { first_year: 2027, amounts } }
 
+fn Year.waiting(self) -> List<Job> { @plan.deferred.map(left => left.job) }
+
 test "deferred work comes back more worn, dearer, and at last critical" {
   years = forecast([asset("P1", playground(), 40)], from_2027([0, 0, 0, 5000]), 10)
   job = Job { asset: 0, condition: 40, urgency: :routine, due_since: 2027, cost: 1000 }
-  expect years[0].plan.deferred == [job]
-  expect years[1].plan.deferred == [Job { ..job, condition: 30, cost: 1100 }]
-  expect years[2].plan.deferred == [Job { ..job, condition: 20, urgency: :critical, cost: 1815 }]
+  expect years[0].waiting() == [job]
+  expect years[1].waiting() == [Job { ..job, condition: 30, cost: 1100 }]
+  expect years[2].waiting() == [Job { ..job, condition: 20, urgency: :critical, cost: 1815 }]
   expect years[3].plan.renewed == [Job { ..job, condition: 8, urgency: :critical, cost: 1996.50 }]
   expect years.map(year => year.backlog) == [1000, 1100, 1815, 0]
 }
@@ -25,7 +27,7 @@ test "a renewed asset wears from new, and comes due afresh" {
 test "a promise lasts until the first renewal, whether its asset is sound or waiting" {
   memorial = Asset { ..asset("B1", bench(), 100), is_promised: true }
   years = forecast([memorial], from_2027([100, 100, 0, 0, 100, 100, 100]), 0)
-  expect years.map(year => year.plan.deferred.map(job => job.is_promised))
+  expect years.map(year => year.waiting().map(job => job.is_promised))
     == [[], [], [true], [true], [], [], []]
   expect years.map(year => year.plan.renewed.map(job => job.is_promised))
     == [[], [], [], [], [true], [], [false]]
@@ -38,7 +40,7 @@ test "a job that's held back is still promised the next year" {
     asset("G1", AssetType { ..bench(), critical_at: 30 }, 60),
   ]
   years = forecast(assets, from_2027([100, 0, 100]), 0, Reserve { balance: 0 })
-  expect years[0].plan.is_held_back == [true, true]
+  expect years[0].plan.deferred.map(left => left.reason) == [:held_back, :held_back]
   expect years.map(year => year.plan.renewed.map(job => job.asset)) == [[], [2], [1]]
 }
 
@@ -96,7 +98,7 @@ test "funds that are too large to hold fail" {
 test "the shortfall counts an asset that isn't due yet, at next year's condition and price" {
   assets = [asset("B1", bench(), 0), asset("G1", AssetType { ..bench(), critical_at: 30 }, 60)]
   years = forecast(assets, from_2027([100, 5]), 10, Reserve { balance: 0 })
-  expect years[0].plan.is_held_back == [true]
+  expect years[0].plan.deferred.map(left => left.reason) == [:held_back]
   expect years.map(year => year.shortfall) == [5, 0]
 }
 
@@ -119,7 +121,7 @@ test "vast safety prices that this year's work spares aren't refused, but a vast
 // The assets whose jobs are preventive in each year.
 fn preventive(assets: [Asset], take amounts: List<Money>, opening: Reserve?) -> List<List<Size>> {
   forecast(assets, from_2027(amounts), 10, opening).map(year => {
-    jobs = year.plan.renewed + year.plan.deferred
+    jobs = year.plan.renewed + year.waiting()
     jobs.filter(job => job.is_preventive).map(job => job.asset)
   })
 }
@@ -166,7 +168,7 @@ test "a promised bench never waits while an unpromised one that's no cheaper is 
   amounts = from_2027(budgets.map(budget => Amount(budget * 100)))
   opening = Reserve { balance: 0, cap: cap.map(limit => Money(limit * 100)) }
   for year in forecast(assets, amounts, 0, opening) {
-    waiting = year.plan.deferred.filter(job => job.asset < benches.size and job.is_promised)
+    waiting = year.waiting().filter(job => job.asset < benches.size and job.is_promised)
     chosen = year.plan.renewed.filter(job => job.asset < benches.size and not job.is_promised)
     for left in waiting { expect chosen.all(job => job.cost < left.cost) }
   }
@@ -337,15 +339,12 @@ fn as_model(job: Job) -> ModelJob {
 }
 
 fn as_model_year(year: Year) -> ModelYear {
-  var held_back = List<ModelJob>()
-  for at, job in year.plan.deferred {
-    if year.plan.is_held_back[at] { held_back.push(as_model(job)) }
-  }
-
   ModelYear {
     renewed: year.plan.renewed.map(as_model),
-    deferred: year.plan.deferred.map(as_model),
-    held_back,
+    deferred: year.waiting().map(as_model),
+    held_back: year.plan.deferred
+      .filter(left => left.reason is :held_back)
+      .map(left => as_model(left.job)),
     movement: year.reserve.map(
       each => (each.brought_in.units, each.carried_out.units, each.lapsed.units)
     ),
@@ -401,5 +400,5 @@ test "with a reserve, it agrees with the model, and a shortfall foretells unfund
   years = park.real_forecast()
   expect years.map(as_model_year) == model(park)
   expect years.map(year => year.shortfall > 0)
-    == years[1..].map(next => next.plan.deferred.any(job => job.urgency is :critical)) + [false]
+    == years[1..].map(next => next.waiting().any(job => job.urgency is :critical)) + [false]
 }

@@ -37,39 +37,46 @@ spec fn is_in_rank_order(jobs: [Job]) -> Bool {
   }
 }
 
+pub type Reason =
+  | does_not_fit  // The money that was left at its turn didn't cover it.
+  | held_back     // It fitted, but would have made next year's shortfall larger.
+
+// A job that has to wait, and why.
+pub data Deferral { job: Job, reason: Reason }
+
+pub spec fn jobs_of(deferrals: [Deferral]) -> [Job] { deferrals.map(deferral => deferral.job) }
+
 pub type Plan {
   pub readonly funds: Money,  // This is the budget, plus any reserve that was brought in.
   pub readonly unspent: Money,
   pub readonly renewed: List<Job>,
-  pub readonly deferred: List<Job>,
-  pub readonly is_held_back: List<Bool>,  // For each deferred job, this is whether it fitted.
-  pub readonly shortfall: Integer,        // This is next year's, in cents.
+  pub readonly deferred: List<Deferral>,
+  pub readonly shortfall: Integer,  // This is next year's, in cents.
   pub readonly outlook: ProofOnly<Outlook?>,
 }
-  claim @is_held_back.size == @deferred.size
   // No year spends more than its funds, since `unspent` can't be negative.
   claim cents(@renewed) + @unspent.units == @funds.units
   // Canceling all the routine work still wouldn't pay for an unfunded safety-critical job.
-  claim every job in @deferred {
-    if job.urgency is :critical { job.cost.units > @funds.units - critical_cents(@renewed) }
+  claim every left in @deferred {
+    if left.job.urgency is :critical {
+      left.job.cost.units > @funds.units - critical_cents(@renewed)
+    }
   }
   // Nor would canceling the third group pay for a preventive job that isn't held back.
-  claim every at, job in @deferred {
-    if job.is_preventive and not @is_held_back[at] {
-      job.cost.units > @funds.units - critical_or_preventive_cents(@renewed)
+  claim every left in @deferred {
+    if left.job.is_preventive and left.reason is not :held_back {
+      left.job.cost.units > @funds.units - critical_or_preventive_cents(@renewed)
     }
   }
   // Unless it's held back, nothing waits that the unspent money could pay for.
-  claim every at, job in @deferred { @is_held_back[at] or job.cost > @unspent }
+  claim every left in @deferred { left.reason is :held_back or left.job.cost > @unspent }
   // A job that waits is held back if it fitted when its turn came, and it had to be.
-  claim every at, job in @deferred {
-    waits_rightly(job, @is_held_back[at], @renewed, @funds, @outlook)
-  }
+  claim every left in @deferred { waits_rightly(left, @renewed, @funds, @outlook) }
   // No job went ahead that had to be held back. With the claims above, that leaves no choice of
   // what to fund.
   claim every at, job in @renewed { not harms_next_year(job, @renewed[..at], @funds, @outlook) }
   claim @shortfall.value() == shortfall_after(@renewed, @funds, @outlook)
-  claim is_in_rank_order(@renewed) and is_in_rank_order(@deferred)
+  claim is_in_rank_order(@renewed) and is_in_rank_order(jobs_of(@deferred))
 
 pub spec fn cents(jobs: [Job]) -> Int { jobs.sum(job => job.cost.units) }
 
@@ -108,16 +115,13 @@ spec fn harms_next_year(job: Job, earlier: [Job], funds: Money, outlook: Outlook
 }
 
 // Whether the job didn't fit at its turn, or else fitted and is held back for next year's sake.
-spec fn waits_rightly(
-  job: Job,
-  is_held_back: Bool,
-  renewed: [Job],
-  funds: Money,
-  outlook: Outlook?,
-) -> Bool {
-  earlier = ahead_of(job, renewed)
-  is_held_back == (job.cost.units <= funds.units - cents(earlier))
-    and if is_held_back { harms_next_year(job, earlier, funds, outlook) }
+spec fn waits_rightly(left: Deferral, renewed: [Job], funds: Money, outlook: Outlook?) -> Bool {
+  earlier = ahead_of(left.job, renewed)
+  fits = left.job.cost.units <= funds.units - cents(earlier)
+  match left.reason {
+    :does_not_fit => not fits
+    :held_back => fits and harms_next_year(left.job, earlier, funds, outlook)
+  }
 }
 
 pub fn Plan.spent(self) -> Money {
@@ -140,34 +144,40 @@ fn ranked(jobs: [Job]) -> List<Job> {
   })
 }
 
-// Goes down the ranking and funds each job that still fits. A job is never partly funded. Given an
-// outlook, it holds back any routine job that would make next year's shortfall larger.
+// Returns none if the job goes ahead. `unspent` and `gap` are as the jobs before it have left them.
+fn reason_to_wait(job: Job, unspent: Money, gap: Integer, outlook: Outlook?) -> Reason? {
+  if job.cost > unspent { return :does_not_fit }
+  if job.urgency is :critical { return none }
+
+  Outlook { spared, cap, .. } = outlook else return none
+  if_funded = shortfall(gap.sub(spared[job.asset]), unspent - job.cost, cap)
+  if if_funded.compare(shortfall(gap, unspent, cap)) > 0 { :held_back } else { none }
+}
+
+// Goes down the ranking, and funds each job in full unless it has a reason to wait. Each job gets
+// one turn. With no outlook, nothing is held back.
 pub fn fund(jobs: [Job], funds: Money, outlook: Outlook? = none) -> Plan {
   require if outlook is some(next) {
     every job in jobs { job.asset < next.spared.size }
   }
 
   claim result.funds == funds and result.outlook == outlook
-  claim is_permutation(result.renewed + result.deferred, jobs)
+  claim is_permutation(result.renewed + jobs_of(result.deferred), jobs)
 
-  var renewed = List<Job>(), deferred = List<Job>(), unspent = funds
-  var is_held_back = List<Bool>(), gap = outlook?.gap else Integer.from_int(0)
+  var renewed = List<Job>(), deferred = List<Deferral>(), unspent = funds
+  var gap = outlook?.gap else Integer.from_int(0)
   queue = ranked(jobs)
   for at, job in queue {
-    invariant is_permutation(renewed + deferred, queue[..at])
+    invariant is_permutation(renewed + jobs_of(deferred), queue[..at])
     invariant cents(renewed) + unspent.units == funds.units
 
     invariant every waiting in at..queue.size {
       every decided in renewed { not outranks(queue[waiting], decided) }
-        and every decided in deferred { not outranks(queue[waiting], decided) }
+        and every left in deferred { not outranks(queue[waiting], left.job) }
     }
 
-    invariant is_held_back.size == deferred.size
-    invariant every place, left in deferred {
-      waits_rightly(left, is_held_back[place], renewed, funds, outlook)
-    }
-
-    invariant every place, left in deferred { is_held_back[place] or left.cost > unspent }
+    invariant every left in deferred { waits_rightly(left, renewed, funds, outlook) }
+    invariant every left in deferred { left.reason is :held_back or left.job.cost > unspent }
 
     invariant gap.value() == if outlook is some(next) { gap_after(renewed, next) } else { 0 }
 
@@ -182,21 +192,12 @@ pub fn fund(jobs: [Job], funds: Money, outlook: Outlook? = none) -> Plan {
     }
 
     prove ahead_of(job, renewed) == renewed
-    fits = job.cost <= unspent
-    var goes_ahead = fits
-    if fits and outlook is some(Outlook { spared, cap, .. }) {
-      new_gap = gap.sub(spared[job.asset])
-      goes_ahead = job.urgency is :critical
-        or shortfall(new_gap, unspent - job.cost, cap).compare(shortfall(gap, unspent, cap)) <= 0
-      if goes_ahead { gap = new_gap }
-    }
-
-    if goes_ahead {
-      unspent -= job.cost
-      renewed.push(job)
+    if reason_to_wait(job, unspent, gap, outlook) is some(reason) {
+      deferred.push(Deferral { job, reason })
     } else {
-      deferred.push(job)
-      is_held_back.push(fits)
+      unspent -= job.cost
+      if outlook is some(next) { gap = gap.sub(next.spared[job.asset]) }
+      renewed.push(job)
     }
   }
 
@@ -205,7 +206,6 @@ pub fn fund(jobs: [Job], funds: Money, outlook: Outlook? = none) -> Plan {
     unspent,
     renewed,
     deferred,
-    is_held_back,
     shortfall: shortfall(gap, unspent, outlook?.cap),
     outlook: proof_only(outlook),
   }
@@ -213,11 +213,9 @@ pub fn fund(jobs: [Job], funds: Money, outlook: Outlook? = none) -> Plan {
 
 // Unless it's held back, an asset is never left for one that's in no earlier a group, in better
 // condition and no cheaper. Only a promise can excuse that, and only within a group.
-pub proof fn worse_is_not_passed_over(plan: Plan, at: Size, chosen: Job) {
-  require at < plan.deferred.size and not plan.is_held_back[at] and plan.renewed.has(chosen)
-
-  spec left = plan.deferred[at]
-
+pub proof fn worse_is_not_passed_over(plan: Plan, left: Job, chosen: Job) {
+  require plan.deferred.has(Deferral { job: left, reason: :does_not_fit })
+    and plan.renewed.has(chosen)
   require group(left) <= group(chosen)
   require left.condition < chosen.condition
   require group(left) != group(chosen) or left.is_promised or not chosen.is_promised
@@ -227,11 +225,9 @@ pub proof fn worse_is_not_passed_over(plan: Plan, at: Size, chosen: Job) {
 
 // Unless it's held back, a promised job is never left for one that isn't promised, and is in no
 // earlier a group and no cheaper.
-pub proof fn promise_is_not_passed_over(plan: Plan, at: Size, chosen: Job) {
-  require at < plan.deferred.size and not plan.is_held_back[at] and plan.renewed.has(chosen)
-
-  spec left = plan.deferred[at]
-
+pub proof fn promise_is_not_passed_over(plan: Plan, left: Job, chosen: Job) {
+  require plan.deferred.has(Deferral { job: left, reason: :does_not_fit })
+    and plan.renewed.has(chosen)
   require group(left) <= group(chosen)
   require left.is_promised and not chosen.is_promised
 
@@ -239,13 +235,13 @@ pub proof fn promise_is_not_passed_over(plan: Plan, at: Size, chosen: Job) {
 }
 
 // Safety work is never held back, and nor is anything in a year that doesn't look ahead.
-pub proof fn only_routine_work_is_held_back(plan: Plan, at: Size) {
-  require at < plan.deferred.size and plan.is_held_back[at]
-  claim plan.deferred[at].urgency is :routine and plan.outlook is not none
+pub proof fn only_routine_work_is_held_back(plan: Plan, left: Deferral) {
+  require plan.deferred.has(left) and left.reason is :held_back
+  claim left.job.urgency is :routine and plan.outlook is not none
 }
 
 // Safety work goes unfunded exactly when the funds can't pay for all of it.
 pub proof fn safety_waits_only_for_money(plan: Plan) {
-  claim plan.deferred.any(job => job.urgency is :critical)
-    == (critical_cents(plan.renewed + plan.deferred) > plan.funds.units)
+  claim jobs_of(plan.deferred).any(job => job.urgency is :critical)
+    == (critical_cents(plan.renewed + jobs_of(plan.deferred)) > plan.funds.units)
 }

@@ -8,6 +8,10 @@ fn promised(job: Job) -> Job { Job { ..job, is_promised: true } }
 
 fn preventive(job: Job) -> Job { Job { ..job, is_preventive: true } }
 
+fn held_back(job: Job) -> Deferral { Deferral { job, reason: :held_back } }
+
+fn does_not_fit(job: Job) -> Deferral { Deferral { job, reason: :does_not_fit } }
+
 fn renewed_assets(jobs: [Job], budget: Money) -> List<Size> {
   fund(jobs, budget).renewed.map(job => job.asset)
 }
@@ -56,14 +60,14 @@ test "preventive jobs rank between safety and the rest, and promises order each 
 test "a promised job that doesn't fit is deferred, and doesn't hold up those below it" {
   plan = fund([routine(0, 60), routine(1, 50), promised(routine(2, 100.01))], 100)
   expect plan.renewed.map(job => job.asset) == [1]
-  expect plan.deferred.map(job => job.asset) == [2, 0]
+  expect plan.deferred.map(left => left.job.asset) == [2, 0]
 }
 
 test "a job that doesn't fit doesn't hold up those below it" {
   jobs = [Job { ..critical(0, 101), condition: 0 }, critical(1, 60), routine(2, 30), routine(3, 50)]
   plan = fund(jobs, 100)
   expect plan.renewed.map(job => job.asset) == [1, 2]
-  expect plan.deferred.map(job => job.asset) == [0, 3]
+  expect plan.deferred.map(left => left.job.asset) == [0, 3]
   expect plan.spent() == 90 and plan.unspent == 10
 }
 
@@ -75,8 +79,8 @@ test "a budget is spent to the cent, and no further" {
 }
 
 // A Plan has no `==`, because of its proof-only field.
-fn Plan.fields(self) -> (Money, Money, List<Job>, List<Job>, List<Bool>, Integer) {
-  (@funds, @unspent, @renewed, @deferred, @is_held_back, @shortfall)
+fn Plan.fields(self) -> (Money, Money, List<Job>, List<Deferral>, Integer) {
+  (@funds, @unspent, @renewed, @deferred, @shortfall)
 }
 
 test "the order in which jobs are given makes no difference" (jobs: List<Job>, budget: Money) {
@@ -95,17 +99,18 @@ fn looking_ahead(gap: Int, spared: [Int], cap: Money? = none) -> Outlook {
 test "routine work is held back if next year's safety work needs the money" {
   plan = fund([routine(0, 40), routine(1, 0.01), routine(2, 70)], 100, looking_ahead(60, [0, 0, 0]))
   expect plan.renewed == [routine(1, 0.01)]
-  expect plan.is_held_back == [true, true] and plan.shortfall.is_zero()
+  expect plan.deferred == [held_back(routine(0, 40)), held_back(routine(2, 70))]
+  expect plan.shortfall.is_zero()
 
   exact = fund([routine(0, 40), routine(1, 70)], 100, looking_ahead(60, [0, 0]))
-  expect exact.renewed == [routine(0, 40)] and exact.is_held_back == [false]
+  expect exact.renewed == [routine(0, 40)] and exact.deferred == [does_not_fit(routine(1, 70))]
 }
 
 test "a promised routine job is held back like any other, but has first call on what's spare" {
   jobs = [routine(0, 10), promised(routine(1, 40)), promised(routine(2, 50))]
   plan = fund(jobs, 100, looking_ahead(60, [0, 0, 0]))
   expect plan.renewed == [jobs[1]]
-  expect plan.deferred == [jobs[2], jobs[0]] and plan.is_held_back == [true, true]
+  expect plan.deferred == [held_back(jobs[2]), held_back(jobs[0])]
 }
 
 test "safety work goes ahead, whatever it leaves for next year" {
@@ -115,23 +120,24 @@ test "safety work goes ahead, whatever it leaves for next year" {
 
 test "routine work may use money that would lapse anyway" {
   plan = fund([routine(0, 30), routine(1, 31)], 100, looking_ahead(500, [0, 0], cap: 70))
-  expect plan.renewed == [routine(0, 30)] and plan.is_held_back == [true]
+  expect plan.renewed == [routine(0, 30)] and plan.deferred == [held_back(routine(1, 31))]
 }
 
 test "a job goes ahead if it spares next year at least its own cost" {
   expect fund([routine(0, 50)], 100, looking_ahead(500, [50])).spent() == 50
-  expect fund([routine(0, 50.01)], 100, looking_ahead(500, [50])).is_held_back == [true]
+  expect fund([routine(0, 50.01)], 100, looking_ahead(500, [50])).deferred
+    == [held_back(routine(0, 50.01))]
 }
 
 test "a preventive job is held back like any other, and doesn't hold up those below it" {
   jobs = [routine(0, 10), preventive(routine(1, 50))]
   plan = fund(jobs, 100, looking_ahead(80, [0, 20]))
-  expect plan.renewed == [jobs[0]] and plan.is_held_back == [true]
+  expect plan.renewed == [jobs[0]] and plan.deferred == [held_back(jobs[1])]
 }
 
 test "a job that's held back isn't looked at again when a later one ends the shortfall" {
   plan =
     fund([routine(0, 10), routine(1, 20), routine(2, 30)], 100, looking_ahead(500, [0, 500, 0]))
-  expect plan.deferred == [routine(0, 10)] and plan.is_held_back == [true]
+  expect plan.deferred == [held_back(routine(0, 10))]
   expect plan.unspent == 50 and plan.shortfall.is_zero()
 }

@@ -27,7 +27,7 @@ pub spec fn is_history(years: [Year], assets: [Asset]) -> Bool {
 // Deferred work is back the next year, more worn, no less urgent, and with its wait remembered.
 pub proof fn deferred_work_comes_back(assets: [Asset], years: [Year], elapsed: Size, job: Job) {
   require is_history(years, assets)
-  require elapsed + 1 < years.size and years[elapsed].plan.deferred.has(job)
+  require elapsed + 1 < years.size and years[elapsed].deferred_jobs().has(job)
   claim any again in years[elapsed + 1].jobs() {
     again.asset == job.asset
       and again.due_since == job.due_since
@@ -43,7 +43,7 @@ pub proof fn deferred_work_comes_back(assets: [Asset], years: [Year], elapsed: S
 
   // The asset had just one job, so it wasn't renewed. It wears, and so it's still due.
   prove year.jobs().count(each => each.asset == at) == 1
-  prove year.plan.deferred.count(each => each.asset == at) >= 1
+  prove year.deferred_jobs().count(each => each.asset == at) >= 1
   prove not year.plan.renewed.any(each => each.asset == at)
 }
 

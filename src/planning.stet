@@ -4,7 +4,7 @@ import ./assessment {
   TooCostly, assess, dearest_cents, is_assessment, marks_prevention, worst_case_cents,
 }
 import ./assets { Asset, State }
-import ./funding { Job, Plan, cents, fund }
+import ./funding { Deferral, Job, Plan, cents, fund, jobs_of }
 import ./money { Amount, Money, is_too_much }
 import ./outlook {
   NextYear, are_separate, is_outlook, is_tight, look_ahead, next_safety_cents, outlook_is_true,
@@ -34,19 +34,20 @@ pub data Year {
   next: ProofOnly<NextYear?>,
 }
 
-pub spec fn Year.jobs(self) -> [Job] { @plan.renewed + @plan.deferred }
+pub spec fn Year.deferred_jobs(self) -> [Job] { jobs_of(@plan.deferred) }
+pub spec fn Year.jobs(self) -> [Job] { @plan.renewed + @deferred_jobs() }
 pub spec fn Year.renews(self, at: Int) -> Bool { @plan.renewed.any(job => job.asset == at) }
-pub spec fn Year.defers(self, at: Int) -> Bool { @plan.deferred.any(job => job.asset == at) }
+pub spec fn Year.defers(self, at: Int) -> Bool { @deferred_jobs().any(job => job.asset == at) }
 
 // This year's budget and the reserve that it brings in add up to more than Money can hold.
 pub data TooRich { year: Int }
 
-fn total_cost(jobs: [Job]) -> Money? {
-  claim if result is some(total) { total.units == cents(jobs) }
-  claim (result is none) == is_too_much(cents(jobs))
+fn total_cost(deferred: [Deferral]) -> Money? {
+  claim if result is some(total) { total.units == cents(jobs_of(deferred)) }
+  claim (result is none) == is_too_much(cents(jobs_of(deferred)))
 
   var total: Amount = 0
-  for job in jobs { total = try total.checked_add(job.cost) }
+  for left in deferred { total = try total.checked_add(left.job.cost) }
   total
 }
 
@@ -114,7 +115,7 @@ pub fn plan_year(assets: [Asset], take states: List<State>, terms: Terms) -> Yea
       and is_balanced(result, terms.reserve)
       and result.next == terms.next
       and looks_ahead(result, assets)
-      and result.backlog.units == cents(result.plan.deferred)
+      and result.backlog.units == cents(result.deferred_jobs())
       and is_assessment(result.jobs(), assets, states, terms.number, terms.prices)
   }
 

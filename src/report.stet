@@ -3,7 +3,7 @@
 import unicode { Align, format_table }
 import ./assets { Asset, Urgency }
 import ./exposures { Exposure, are_all_exposures, exposures, unfunded_critical }
-import ./funding { Job, Plan }
+import ./funding { Job, Plan, Reason }
 import ./history { is_history }
 import ./money { Money }
 import ./planning { Year }
@@ -11,20 +11,21 @@ import ./reserve { Movement }
 
 fn money_text(amount: Money) -> Text { amount.text().with_commas() }
 
-type Decision = renewed | deferred | held_back
-
-table status(decision: Decision, urgency: Urgency) -> Str {
-  :renewed   | :critical => "renewed (safety)"
-  :renewed   | :routine  => "renewed"
-  _          | :critical => "UNFUNDED SAFETY"
-  :deferred  | :routine  => "deferred"
-  :held_back | :routine  => "deferred (saving)"
+table renewed_status(urgency: Urgency) -> Str {
+  :critical => "renewed (safety)"
+  :routine  => "renewed"
 }
 
-fn job_row(assets: [Asset], job: Job, decision: Decision) -> List<Text> {
+table deferred_status(urgency: Urgency, reason: Reason) -> Str {
+  :critical | _             => "UNFUNDED SAFETY"
+  :routine  | :does_not_fit => "deferred"
+  :routine  | :held_back    => "deferred (saving)"
+}
+
+fn job_row(assets: [Asset], job: Job, status: Str) -> List<Text> {
   asset = assets[job.asset]
   [
-    status(decision, job.urgency),
+    status,
     asset.id,
     asset.kind.name,
     job.condition.text().without_trailing_zeros(),
@@ -51,24 +52,24 @@ fn job_rows(assets: [Asset], plan: Plan) -> List<List<Text>> {
     shows_job(result[1 + at], label, assets, job)
   }
 
-  claim every at, job in plan.deferred {
-    label = if job.urgency is :critical {
+  claim every at, left in plan.deferred {
+    label = if left.job.urgency is :critical {
       "UNFUNDED SAFETY"
-    } else if plan.is_held_back[at] {
+    } else if left.reason is :held_back {
       "deferred (saving)"
     } else {
       "deferred"
     }
 
-    shows_job(result[1 + plan.renewed.size + at], label, assets, job)
+    shows_job(result[1 + plan.renewed.size + at], label, assets, left.job)
   }
 
   var rows: List<List<Text>> = [
     ["Status", "Asset", "Type", "Condition", "Due since", "Cost", "Name"],
   ]
-  for job in plan.renewed { rows.push(job_row(assets, job, :renewed)) }
-  for at, job in plan.deferred {
-    rows.push(job_row(assets, job, if plan.is_held_back[at] { :held_back } else { :deferred }))
+  for job in plan.renewed { rows.push(job_row(assets, job, renewed_status(job.urgency))) }
+  for left in plan.deferred {
+    rows.push(job_row(assets, left.job, deferred_status(left.job.urgency, left.reason)))
   }
 
   rows
@@ -94,7 +95,7 @@ pub fn year_section(assets: [Asset], year: Year) -> Text {
     }
   }
 
-  spec dangers = year.plan.deferred.count(job => job.urgency is :critical)
+  spec dangers = year.deferred_jobs().count(job => job.urgency is :critical)
   claim if dangers > 0 {
     result.ends_with(
       "WARNING: {dangers.with_noun("safety-critical asset")} unfunded in {year.number}.\n\n"
@@ -166,7 +167,7 @@ spec fn shows_exposure(row: [Text], exposure: Exposure, assets: [Asset], years: 
       or (first_year == last_year and row[2] == "{first_year}"))
     and any elapsed, year in years {
       is_renewal = year.number == last_year + 1 and year.renews(job.asset)
-      is_left = elapsed == years.size - 1 and year.plan.deferred.has(job)
+      is_left = elapsed == years.size - 1 and year.deferred_jobs().has(job)
       (is_renewal and row[3] == "renewed in {year.number}")
         or (is_left and row[3] == "STILL UNFUNDED, needs {money_text(job.cost)}")
     }

@@ -132,8 +132,9 @@ test "the closing list's outcomes are the renewals that were made" (
     if renewal is some(year) {
       expect line.ends_with("  renewed in {year.number}")
     } else {
-      job = years[7].plan.deferred.first_where(job => "{job.asset}" == id) else panic("it's lost")
-      expect line.ends_with("  STILL UNFUNDED, needs {job.cost.text().with_commas()}")
+      left =
+        years[7].plan.deferred.first_where(each => "{each.job.asset}" == id) else panic("it's lost")
+      expect line.ends_with("  STILL UNFUNDED, needs {left.job.cost.text().with_commas()}")
     }
   }
 }

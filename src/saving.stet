@@ -3,7 +3,7 @@
 import ./assessment { is_assessment }
 import ./assets { Asset }
 import ./forecast { Budgets, is_forecast }
-import ./funding { Job, ahead_of, cents, critical_cents, safety_waits_only_for_money }
+import ./funding { Deferral, Job, ahead_of, cents, critical_cents, safety_waits_only_for_money }
 import ./history { is_history }
 import ./outlook {
   NextYear, are_separate, averts_danger, is_tight, job_count, next_safety_cents, outlook_is_true,
@@ -78,15 +78,14 @@ pub proof fn fitting_work_waits_only_for_safety(
   years: [Year],
   assets: [Asset],
   elapsed: Size,
-  place: Size,
+  job: Job,
 ) {
   require is_history(years, assets) and elapsed < years.size
 
   spec year = years[elapsed]
 
-  require looks_ahead(year, assets) and place < year.plan.deferred.size
+  require looks_ahead(year, assets) and year.deferred_jobs().has(job)
 
-  spec job = year.plan.deferred[place]
   spec earlier = ahead_of(job, year.plan.renewed)
 
   require job.cost.units <= year.plan.funds.units - cents(earlier)
@@ -98,7 +97,7 @@ pub proof fn fitting_work_waits_only_for_safety(
 
   if year.plan.outlook is some(outlook) and year.next is some(next) {
     prove every at in 0..assets.size { job_count(earlier, at) <= job_count(year.plan.renewed, at) }
-    prove every at in 0..assets.size { job_count([job], at) <= job_count(year.plan.deferred, at) }
+    prove every at in 0..assets.size { job_count([job], at) <= job_count(year.deferred_jobs(), at) }
     prove every at in 0..assets.size { job_count(year.jobs(), at) <= 1 }
     outlook_is_true(outlook, assets, year.states, earlier, year.plan.funds, next)
     outlook_is_true(outlook, assets, year.states, earlier + [job], year.plan.funds, next)
@@ -111,20 +110,24 @@ pub proof fn prevention_is_not_crowded_out(
   years: [Year],
   assets: [Asset],
   elapsed: Size,
-  place: Size,
+  job: Job,
 ) {
   require is_history(years, assets) and elapsed < years.size
 
   spec year = years[elapsed]
 
   require looks_ahead(year, assets) and is_tight(assets, year.states, year.next)
-  require place < year.plan.deferred.size and not year.plan.is_held_back[place]
-  require averts_danger(year.plan.deferred[place], assets)
+  require year.plan.deferred.has(Deferral { job, reason: :does_not_fit })
+  require averts_danger(job, assets)
 
   spec for_safety = year.plan.renewed.sum(
-    job => if job.urgency is :critical or averts_danger(job, assets) { job.cost.units } else { 0 }
+    each => if each.urgency is :critical or averts_danger(each, assets) {
+      each.cost.units
+    } else {
+      0
+    }
   )
-  claim year.plan.deferred[place].cost.units > year.plan.funds.units - for_safety
+  claim job.cost.units > year.plan.funds.units - for_safety
 }
 
 // A year has a shortfall exactly when the next one leaves safety-critical work unfunded. It's just
@@ -141,7 +144,7 @@ pub proof fn shortfall_comes_true(
   require elapsed < years.size and years.size == budgets.amounts.size
   claim (years[elapsed].shortfall > 0)
     == (elapsed + 1 < years.size
-      and years[elapsed + 1].plan.deferred.any(job => job.urgency is :critical))
+      and years[elapsed + 1].deferred_jobs().any(job => job.urgency is :critical))
   claim if elapsed + 1 < years.size {
     years[elapsed].shortfall.units
       == max(critical_cents(years[elapsed + 1].jobs()) - years[elapsed + 1].plan.funds.units, 0)

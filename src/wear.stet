@@ -38,18 +38,18 @@ pub fn states_after(assets: [Asset], year: Year) -> List<State> {
   }
 
   spec renewed = states
-  for done, job in year.plan.deferred {
+  for done, left in year.plan.deferred {
     invariant states.size == assets.size and every at in 0..assets.size {
       states[at].condition == renewed[at].condition
         and states[at].is_promised == renewed[at].is_promised
-        and if year.plan.deferred[..done].any(each => each.asset == at) {
+        and if year.deferred_jobs()[..done].any(each => each.asset == at) {
           states[at].deferred_since == (year.states[at].deferred_since else year.number)
         } else {
           states[at].deferred_since is none
         }
     }
 
-    states[job.asset].deferred_since = job.due_since
+    states[left.job.asset].deferred_since = left.job.due_since
   }
 
   for at, asset in assets { states[at].condition = asset.kind.worn(states[at].condition) }
