@@ -134,6 +134,9 @@ pub fn Plan.spent(self) -> Money {
 // cost and the earliest in the inventory.
 fn ranked(jobs: [Job]) -> List<Job> {
   claim is_permutation(result, jobs) and is_in_rank_order(result)
+
+  // This follows from the claim above, but doesn't rely on `outranks`. So a slip that's made both
+  // there and below still can't let a promise or a worse condition lift a job out of its group.
   claim every i in 0..result.size {
     every j in 0..i { group(result[j]) <= group(result[i]) }
   }
@@ -211,27 +214,18 @@ pub fn fund(jobs: [Job], funds: Money, outlook: Outlook? = none) -> Plan {
   }
 }
 
-// Unless it's held back, an asset is never left for one that's in no earlier a group, in better
-// condition and no cheaper. Only a promise can excuse that, and only within a group.
-pub proof fn worse_is_not_passed_over(plan: Plan, left: Job, chosen: Job) {
+// Unless it's held back, a job with the better case waits only for one that's cheaper, or that's in
+// an earlier group.
+pub proof fn is_passed_over_only_for_cheaper_work(plan: Plan, left: Job, chosen: Job) {
   require plan.deferred.has(Deferral { job: left, reason: :does_not_fit })
-    and plan.renewed.has(chosen)
-  require group(left) <= group(chosen)
-  require left.condition < chosen.condition
-  require group(left) != group(chosen) or left.is_promised or not chosen.is_promised
+  require plan.renewed.has(chosen) and group(left) <= group(chosen)
 
-  claim chosen.cost < left.cost
-}
+  // A promise is the better case.
+  claim if left.is_promised and not chosen.is_promised { chosen.cost < left.cost }
 
-// Unless it's held back, a promised job is never left for one that isn't promised, and is in no
-// earlier a group and no cheaper.
-pub proof fn promise_is_not_passed_over(plan: Plan, left: Job, chosen: Job) {
-  require plan.deferred.has(Deferral { job: left, reason: :does_not_fit })
-    and plan.renewed.has(chosen)
-  require group(left) <= group(chosen)
-  require left.is_promised and not chosen.is_promised
-
-  claim chosen.cost < left.cost
+  // So is a worse condition. Only a promise can outweigh that, and only within a group.
+  spec is_outweighed = group(left) == group(chosen) and chosen.is_promised and not left.is_promised
+  claim if left.condition < chosen.condition and not is_outweighed { chosen.cost < left.cost }
 }
 
 // Safety work is never held back, and nor is anything in a year that doesn't look ahead.
