@@ -1,7 +1,7 @@
 // Finds the assets that are due in a year, and prices a job for each.
 
 import ./assets { Asset, State }
-import ./funding { Job, cents }
+import ./jobs { Job, cents }
 import ./money { is_too_much }
 import ./outlook { averts_danger }
 import ./prices { PriceIndex }

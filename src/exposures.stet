@@ -1,8 +1,9 @@
 // Finds the runs of years in which safety-critical work goes unfunded.
 
 import ./assets { Asset }
-import ./funding { Job, Plan, jobs_of }
+import ./funding { Plan, jobs_of }
 import ./history { deferred_work_comes_back, due_since_is_when_the_wait_began, is_history }
+import ./jobs { Job }
 import ./planning { Year }
 
 pub fn unfunded_critical(plan: Plan) -> List<Job> {

@@ -2,8 +2,8 @@
 
 import ./assessment { TooCostly, worst_case_cents }
 import ./assets { Asset, State }
-import ./funding { cents }
 import ./history { is_history }
+import ./jobs { cents }
 import ./money { Money, is_too_much }
 import ./outlook { NextYear }
 import ./planning { Terms, TooRich, Year, is_balanced, looks_ahead, plan_year }

@@ -1,5 +1,5 @@
 import ./assets { AssetType, Band, Measure, Points }
-import ./funding { Job }
+import ./jobs { Job }
 import ./money { Amount }
 import ./prices { Percent }
 import ./samples { asset, bench, playground }

@@ -1,41 +1,12 @@
 // Decides which of one year's jobs its funds pay for.
 
 import big { Integer }
-import ./assets { Condition, Urgency }
+import ./jobs {
+  Job, ahead_of, cents, critical_cents, critical_or_preventive_cents, group, is_in_rank_order,
+  outranks, ranked,
+}
 import ./money { Money }
 import ./reserve { Outlook, shortfall, shortfall_cents }
-
-// The renewal of one asset, as it's assessed in one year.
-pub data Job {
-  asset: Size,  // This is a position in the inventory.
-  condition: Condition,
-  urgency: Urgency,
-  due_since: Int,  // This is the year in which the job first came up.
-  cost: Money,
-  is_promised: Bool = false,
-  is_preventive: Bool = false,  // The year is tight, and waiting would make the asset a danger.
-} where urgency is :routine or not is_preventive
-
-// Safety-critical jobs make up the first group, preventive ones the second, and the rest the third.
-spec fn group(job: Job) -> Int {
-  if job.urgency is :critical { 1 } else if job.is_preventive { 2 } else { 3 }
-}
-
-// Whether `a` has the better claim on the money. Each test only matters if those above it tie.
-spec fn outranks(a: Job, b: Job) -> Bool {
-  if group(a) != group(b) { return group(a) < group(b) }
-  if a.is_promised != b.is_promised { return a.is_promised }
-  if a.condition != b.condition { return a.condition < b.condition }
-  if a.due_since != b.due_since { return a.due_since < b.due_since }
-  if a.cost != b.cost { return a.cost < b.cost }
-  a.asset < b.asset
-}
-
-spec fn is_in_rank_order(jobs: [Job]) -> Bool {
-  every later in 0..jobs.size {
-    every earlier in 0..later { not outranks(jobs[later], jobs[earlier]) }
-  }
-}
 
 pub type Reason =
   | does_not_fit  // The money that was left at its turn didn't cover it.
@@ -78,21 +49,6 @@ pub type Plan {
   claim @shortfall.value() == shortfall_after(@renewed, @funds, @outlook)
   claim is_in_rank_order(@renewed) and is_in_rank_order(jobs_of(@deferred))
 
-pub spec fn cents(jobs: [Job]) -> Int { jobs.sum(job => job.cost.units) }
-
-pub spec fn critical_cents(jobs: [Job]) -> Int {
-  jobs.sum(job => if job.urgency is :critical { job.cost.units } else { 0 })
-}
-
-pub spec fn critical_or_preventive_cents(jobs: [Job]) -> Int {
-  jobs.sum(job => if job.urgency is :critical or job.is_preventive { job.cost.units } else { 0 })
-}
-
-// These jobs, leaving out those that `job` outranks.
-pub spec fn ahead_of(job: Job, jobs: [Job]) -> [Job] {
-  jobs.filter(other => not outranks(job, other))
-}
-
 // What renewing this job's asset takes off the cost of next year's safety work.
 pub spec fn spared_cents(job: Job, outlook: Outlook) -> Int {
   if job.asset < outlook.spared.size { outlook.spared[job.asset].value() } else { 0 }
@@ -128,23 +84,6 @@ pub fn Plan.spent(self) -> Money {
   claim result.units == cents(@renewed) and result <= @funds
 
   @funds - @unspent
-}
-
-// Puts safety first, then prevention, promises, the worst condition, the longest wait, the lowest
-// cost and the earliest in the inventory.
-fn ranked(jobs: [Job]) -> List<Job> {
-  claim is_permutation(result, jobs) and is_in_rank_order(result)
-
-  // This follows from the claim above, but doesn't rely on `outranks`. So a slip that's made both
-  // there and below still can't let a promise or a worse condition lift a job out of its group.
-  claim every i in 0..result.size {
-    every j in 0..i { group(result[j]) <= group(result[i]) }
-  }
-
-  jobs.sorted_by(job => {
-    Job { asset, condition, urgency, due_since, cost, is_promised, is_preventive } = job
-    (urgency is :routine, not is_preventive, not is_promised, condition, due_since, cost, asset)
-  })
 }
 
 // Returns none if the job goes ahead. `unspent` and `gap` are as the jobs before it have left them.

@@ -1,3 +1,5 @@
+import ./assets { Urgency }
+
 fn routine(asset: Size, cost: Money) -> Job {
   Job { asset, condition: 30, urgency: :routine, due_since: 2027, cost }
 }

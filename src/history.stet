@@ -3,7 +3,7 @@
 
 import ./assessment { is_assessment, is_job_for }
 import ./assets { Asset, State }
-import ./funding { Job }
+import ./jobs { Job }
 import ./planning { Year }
 import ./wear { leads_to }
 

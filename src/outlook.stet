@@ -2,7 +2,8 @@
 
 import big { Integer }
 import ./assets { Asset, Condition, State, new_condition }
-import ./funding { Job, cents, gap_after, shortfall_after }
+import ./funding { gap_after, shortfall_after }
+import ./jobs { Job, are_separate, cents, job_count }
 import ./money { Money }
 import ./prices { PriceIndex }
 import ./reserve { Outlook, carried_cents }
@@ -96,13 +97,6 @@ pub fn look_ahead(assets: [Asset], states: [State], next: NextYear) -> Outlook {
   }
 
   Outlook { gap, spared, cap: next.cap }
-}
-
-pub spec fn job_count(jobs: [Job], at: Int) -> Int { jobs.count(job => job.asset == at) }
-
-// Whether these are jobs for different assets, out of this many.
-pub spec fn are_separate(jobs: [Job], count: Int) -> Bool {
-  every job in jobs { job.asset < count } and every at in 0..count { job_count(jobs, at) <= 1 }
 }
 
 // Next year's shortfall as README.md defines it, if just these jobs were paid for from `funds`.

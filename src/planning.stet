@@ -4,11 +4,11 @@ import ./assessment {
   TooCostly, assess, dearest_cents, is_assessment, marks_prevention, worst_case_cents,
 }
 import ./assets { Asset, State }
-import ./funding { Deferral, Job, Plan, cents, fund, jobs_of }
+import ./funding { Deferral, Plan, fund, jobs_of }
+import ./jobs { Job, are_separate, cents }
 import ./money { Amount, Money, is_too_much }
 import ./outlook {
-  NextYear, are_separate, is_outlook, is_tight, look_ahead, next_safety_cents, outlook_is_true,
-  true_shortfall,
+  NextYear, is_outlook, is_tight, look_ahead, next_safety_cents, outlook_is_true, true_shortfall,
 }
 import ./prices { PriceIndex }
 import ./reserve { Movement, Reserve, carried_cents, total_funds }

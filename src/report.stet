@@ -3,8 +3,9 @@
 import unicode { Align, format_table }
 import ./assets { Asset, Urgency }
 import ./exposures { Exposure, are_all_exposures, exposures, unfunded_critical }
-import ./funding { Job, Plan, Reason }
+import ./funding { Plan, Reason }
 import ./history { is_history }
+import ./jobs { Job }
 import ./money { Money }
 import ./planning { Year }
 import ./reserve { Movement }

@@ -3,11 +3,12 @@
 import ./assessment { is_assessment }
 import ./assets { Asset }
 import ./forecast { Budgets, is_forecast }
-import ./funding { Deferral, Job, ahead_of, cents, critical_cents, safety_waits_only_for_money }
+import ./funding { Deferral, safety_waits_only_for_money }
 import ./history { is_history }
+import ./jobs { Job, ahead_of, are_separate, cents, critical_cents, job_count }
 import ./outlook {
-  NextYear, are_separate, averts_danger, is_tight, job_count, next_safety_cents, outlook_is_true,
-  safety_cents, true_shortfall,
+  NextYear, averts_danger, is_tight, next_safety_cents, outlook_is_true, safety_cents,
+  true_shortfall,
 }
 import ./planning { Year, looks_ahead }
 import ./prices { Inflation, same_year_same_prices }
