@@ -6,7 +6,7 @@ import ./jobs {
   outranks, ranked,
 }
 import ./money { Money }
-import ./reserve { Outlook, shortfall, shortfall_cents }
+import ./outlook { Outlook, gap_after, shortfall, shortfall_after }
 
 pub type Reason =
   | does_not_fit  // The money that was left at its turn didn't cover it.
@@ -48,21 +48,6 @@ pub type Plan {
   claim every at, job in @renewed { not harms_next_year(job, @renewed[..at], @funds, @outlook) }
   claim @shortfall.value() == shortfall_after(@renewed, @funds, @outlook)
   claim is_in_rank_order(@renewed) and is_in_rank_order(jobs_of(@deferred))
-
-// What renewing this job's asset takes off the cost of next year's safety work.
-pub spec fn spared_cents(job: Job, outlook: Outlook) -> Int {
-  if job.asset < outlook.spared.size { outlook.spared[job.asset].value() } else { 0 }
-}
-
-pub spec fn gap_after(jobs: [Job], outlook: Outlook) -> Int {
-  outlook.gap.value() - jobs.sum(job => spared_cents(job, outlook))
-}
-
-// Next year's shortfall, if just these jobs are paid for.
-pub spec fn shortfall_after(jobs: [Job], funds: Money, outlook: Outlook?) -> Int {
-  next = outlook else return 0
-  shortfall_cents(gap_after(jobs, next), funds.units - cents(jobs), next.cap)
-}
 
 // Whether it's a routine job that would make next year's shortfall larger than `earlier` leave it.
 spec fn harms_next_year(job: Job, earlier: [Job], funds: Money, outlook: Outlook?) -> Bool {

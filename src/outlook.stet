@@ -1,15 +1,54 @@
-// Works out what next year's safety work would cost, and what each renewal would spare it.
+// Looks ahead: works out what next year's safety work would cost, what each renewal would spare it,
+// and how short of money it would be. The spec functions `is_truly_tight` and `true_shortfall` go
+// through the park afresh, as README.md does, and the Outlook is proved to agree with them.
 
 import big { Integer }
 import ./assets { Asset, Condition, State, new_condition }
-import ./funding { gap_after, shortfall_after }
 import ./jobs { Job, are_separate, cents, job_count }
 import ./money { Money }
 import ./prices { PriceIndex }
-import ./reserve { Outlook, carried_cents }
+import ./reserve { carried, carried_cents }
 
 // What a year knows of the one after it. `cap` limits what can be carried into it.
 pub data NextYear { prices: PriceIndex, budget: Money, cap: Money? }
+
+// Next year's safety work, as this year's funding sees it. It's in cents, with no limit on their
+// size, because it includes prices that this year's work may keep from ever coming up.
+pub data Outlook {
+  gap: Integer,           // This is the work's cost less next year's budget, if nothing is renewed.
+  spared: List<Integer>,  // For each asset, this is how much renewing it would take off the gap.
+  cap: Money?,
+}
+
+// Whether next year's budget alone couldn't pay for its safety work. The reserve doesn't count.
+pub fn Outlook.is_tight(self) -> Bool { @gap.sign() > 0 }
+
+spec fn shortfall_cents(gap: Int, unspent: Int, cap: Money?) -> Int {
+  max(gap - carried_cents(unspent, cap), 0)
+}
+
+// How much of the gap would be left if the year ended with this much unspent.
+pub fn shortfall(gap: Integer, unspent: Money, cap: Money?) -> Integer {
+  claim result.value() == shortfall_cents(gap.value(), unspent.units, cap)
+
+  uncovered = gap.sub_int(carried(unspent, cap).units)
+  if uncovered.sign() > 0 { uncovered } else { Integer.from_int(0) }
+}
+
+// What renewing this job's asset takes off the cost of next year's safety work.
+spec fn spared_cents(job: Job, outlook: Outlook) -> Int {
+  if job.asset < outlook.spared.size { outlook.spared[job.asset].value() } else { 0 }
+}
+
+pub spec fn gap_after(jobs: [Job], outlook: Outlook) -> Int {
+  outlook.gap.value() - jobs.sum(job => spared_cents(job, outlook))
+}
+
+// Next year's shortfall, if just these jobs are paid for.
+pub spec fn shortfall_after(jobs: [Job], funds: Money, outlook: Outlook?) -> Int {
+  next = outlook else return 0
+  shortfall_cents(gap_after(jobs, next), funds.units - cents(jobs), next.cap)
+}
 
 // What the asset costs in this condition if that makes it safety-critical, and otherwise nothing.
 pub spec fn safety_cents(asset: Asset, condition: Condition, prices: PriceIndex) -> Int {
@@ -55,7 +94,7 @@ pub spec fn next_safety_cents(
 }
 
 // Whether next year's budget alone couldn't pay for its safety work, were nothing renewed now.
-pub spec fn is_tight(assets: [Asset], states: [State], next: NextYear?) -> Bool {
+pub spec fn is_truly_tight(assets: [Asset], states: [State], next: NextYear?) -> Bool {
   next is some(ahead) and next_safety_cents(assets, states, [], ahead.prices) > ahead.budget.units
 }
 
@@ -83,6 +122,7 @@ pub spec fn is_outlook(outlook: Outlook, assets: [Asset], states: [State], next:
 pub fn look_ahead(assets: [Asset], states: [State], next: NextYear) -> Outlook {
   require states.size == assets.size
   claim is_outlook(result, assets, states, next)
+  claim result.is_tight() == is_truly_tight(assets, states, next)
 
   var gap = Integer.from_int(-next.budget.units), spared = List<Integer>()
   for at, asset in assets {

@@ -8,7 +8,8 @@ import ./funding { Deferral, Plan, fund, jobs_of }
 import ./jobs { Job, are_separate, cents }
 import ./money { Amount, Money, is_too_much }
 import ./outlook {
-  NextYear, is_outlook, is_tight, look_ahead, next_safety_cents, outlook_is_true, true_shortfall,
+  NextYear, is_outlook, is_truly_tight, look_ahead, next_safety_cents, outlook_is_true,
+  true_shortfall,
 }
 import ./prices { PriceIndex }
 import ./reserve { Movement, Reserve, carried_cents, total_funds }
@@ -66,7 +67,7 @@ pub spec fn is_balanced(year: Year, reserve: Reserve?) -> Bool {
 // Whether the plan looked ahead to `year.next`, if there's one, and its preventive jobs and its
 // shortfall are the true ones.
 pub spec fn looks_ahead(year: Year, assets: [Asset]) -> Bool {
-  is_tight_year = is_tight(assets, year.states, year.next)
+  is_tight_year = is_truly_tight(assets, year.states, year.next)
   if not marks_prevention(year.jobs(), assets, is_tight_year) { return false }
 
   next = year.next else return year.plan.outlook is none and year.shortfall == 0

@@ -1,6 +1,5 @@
 // The fund that carries unspent money from one year into the next.
 
-import big { Integer }
 import ./money { Money }
 
 // The reserve as a year begins. `cap` limits what a year may carry out, and is none if nothing
@@ -35,27 +34,4 @@ pub fn Reserve.movement(self, unspent: Money) -> Movement {
 // The reserve as the next year begins.
 pub fn Reserve.after(self, movement: Movement) -> Reserve {
   Reserve { balance: movement.carried_out, cap: @cap }
-}
-
-// Next year's safety work, as this year's funding sees it. It's in cents, with no limit on their
-// size, because it includes prices that this year's work may keep from ever coming up.
-pub data Outlook {
-  gap: Integer,           // This is the work's cost less next year's budget, if nothing is renewed.
-  spared: List<Integer>,  // For each asset, this is how much renewing it would take off the gap.
-  cap: Money?,
-}
-
-// Whether next year's budget alone couldn't pay for its safety work. The reserve doesn't count.
-pub fn Outlook.is_tight(self) -> Bool { @gap.sign() > 0 }
-
-pub spec fn shortfall_cents(gap: Int, unspent: Int, cap: Money?) -> Int {
-  max(gap - carried_cents(unspent, cap), 0)
-}
-
-// How much of the gap would be left if the year ended with this much unspent.
-pub fn shortfall(gap: Integer, unspent: Money, cap: Money?) -> Integer {
-  claim result.value() == shortfall_cents(gap.value(), unspent.units, cap)
-
-  uncovered = gap.sub_int(carried(unspent, cap).units)
-  if uncovered.sign() > 0 { uncovered } else { Integer.from_int(0) }
 }

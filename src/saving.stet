@@ -7,7 +7,7 @@ import ./funding { Deferral, safety_waits_only_for_money }
 import ./history { is_history }
 import ./jobs { Job, ahead_of, are_separate, cents, critical_cents, job_count }
 import ./outlook {
-  NextYear, averts_danger, is_tight, next_safety_cents, outlook_is_true, safety_cents,
+  NextYear, averts_danger, is_truly_tight, next_safety_cents, outlook_is_true, safety_cents,
   true_shortfall,
 }
 import ./planning { Year, looks_ahead }
@@ -117,7 +117,7 @@ pub proof fn prevention_is_not_crowded_out(
 
   spec year = years[elapsed]
 
-  require looks_ahead(year, assets) and is_tight(assets, year.states, year.next)
+  require looks_ahead(year, assets) and is_truly_tight(assets, year.states, year.next)
   require year.plan.deferred.has(Deferral { job, reason: :does_not_fit })
   require averts_danger(job, assets)
 
