@@ -1,9 +1,8 @@
 // Finds the assets that are due in a year, and prices a job for each.
 
-import ./assets { Asset, State }
-import ./jobs { Job, cents }
+import ./assets { Asset, AssetType, Condition, State }
+import ./jobs { Group, Job, cents }
 import ./money { is_too_much }
-import ./outlook { averts_danger }
 import ./prices { PriceIndex }
 
 // A price, a backlog or the shortfall for this year is more than Money can hold.
@@ -18,7 +17,8 @@ pub spec fn is_job_for(
   prices: PriceIndex,
 ) -> Bool {
   job.condition == state.condition
-    and asset.kind.urgency(state.condition) == job.urgency
+    and asset.kind.urgency(state.condition) is some(urgency)
+    and (urgency is :critical) == (job.group is :critical)
     and job.due_since == (state.deferred_since else year)
     and job.is_promised == state.is_promised
     and job.cost.units == prices.cents(asset.kind.band(state.condition).unit_cost, asset.quantity)
@@ -43,10 +43,18 @@ pub spec fn is_assessment(
     }
 }
 
+// Whether it's a routine job whose asset, left unrenewed, would be safety-critical next year.
+pub spec fn averts_danger(job: Job, assets: [Asset]) -> Bool {
+  job.is_routine()
+    and job.asset < assets.size
+    and assets[job.asset].kind.critical_at is some(limit)
+    and assets[job.asset].kind.worn(job.condition) <= limit
+}
+
 // Whether the preventive jobs are just those that avert a danger in a tight year.
 pub spec fn marks_prevention(jobs: [Job], assets: [Asset], is_tight_year: Bool) -> Bool {
   every job in jobs {
-    job.is_preventive == (is_tight_year and averts_danger(job, assets))
+    (job.group is :preventive) == (is_tight_year and averts_danger(job, assets))
   }
 }
 
@@ -66,6 +74,14 @@ pub spec fn dearest_cents(asset: Asset, prices: PriceIndex) -> Int {
 // What it would cost to renew every asset at once, each at its dearest.
 pub spec fn worst_case_cents(assets: [Asset], prices: PriceIndex) -> Int {
   assets.sum(asset => dearest_cents(asset, prices))
+}
+
+// Returns none if an asset of this type and condition needs no work yet.
+fn job_group(kind: AssetType, condition: Condition, is_tight_year: Bool) -> Group? {
+  urgency = try kind.urgency(condition)
+  if urgency is :critical { return :critical }
+  if is_tight_year and kind.urgency(kind.worn(condition)) == :critical { return :preventive }
+  :ordinary
 }
 
 pub fn assess(
@@ -89,14 +105,11 @@ pub fn assess(
     invariant cents(jobs) <= worst_case_cents(assets[..at], prices)
 
     State { condition, deferred_since, is_promised } = states[at]
-    urgency = asset.kind.urgency(condition) else continue
+    group = job_group(asset.kind, condition, is_tight_year) else continue
     cost = prices.price(asset.kind.band(condition).unit_cost, asset.quantity)
       else fail TooCostly { year }
     due_since = deferred_since else year
-    is_preventive = is_tight_year
-      and urgency is :routine
-      and asset.kind.urgency(asset.kind.worn(condition)) == :critical
-    jobs.push(Job { asset: at, condition, urgency, due_since, cost, is_promised, is_preventive })
+    jobs.push(Job { asset: at, condition, group, due_since, cost, is_promised })
   }
 
   jobs

@@ -7,11 +7,11 @@ import ./jobs { Job }
 import ./planning { Year }
 
 pub fn unfunded_critical(plan: Plan) -> List<Job> {
-  claim every job in jobs_of(plan.deferred) { result.has(job) == (job.urgency is :critical) }
+  claim every job in jobs_of(plan.deferred) { result.has(job) == (job.group is :critical) }
   claim every job in result { jobs_of(plan.deferred).has(job) }
-  claim result.size == jobs_of(plan.deferred).count(job => job.urgency is :critical)
+  claim result.size == jobs_of(plan.deferred).count(job => job.group is :critical)
 
-  plan.deferred.filter_map(left => if left.job.urgency is :critical { left.job } else { none })
+  plan.deferred.filter_map(left => if left.job.group is :critical { left.job } else { none })
 }
 
 // A run of years in which one job was safety-critical and unfunded. `job` is as in the last of
@@ -25,7 +25,7 @@ pub spec fn Exposure.covers(self, year: Year, job: Job) -> Bool {
 }
 
 spec fn leaves_unsafe(year: Year, at: Int) -> Bool {
-  year.deferred_jobs().any(job => job.asset == at and job.urgency is :critical)
+  year.deferred_jobs().any(job => job.asset == at and job.group is :critical)
 }
 
 // Whether the asset really is left unsafe in each of these years.
@@ -34,7 +34,7 @@ pub spec fn Exposure.is_real(self, years: [Year]) -> Bool {
   first = @first_year - years[0].number
   last = @last_year - years[0].number
   0 <= first <= last < years.size
-    and @job.urgency is :critical
+    and @job.group is :critical
     and years[last].deferred_jobs().has(@job)
     and every elapsed in first..last { leaves_unsafe(years[elapsed], @job.asset) }
 }
@@ -50,7 +50,7 @@ pub spec fn Exposure.ends_only_by_renewal(self, years: [Year]) -> Bool {
 pub spec fn are_all_exposures(found: [Exposure], years: [Year]) -> Bool {
   every year in years {
     every job in year.deferred_jobs() {
-      if job.urgency is :critical { found.any(exposure => exposure.covers(year, job)) }
+      if job.group is :critical { found.any(exposure => exposure.covers(year, job)) }
     }
   }
     and every exposure in found {
@@ -109,7 +109,7 @@ spec fn are_real(by_job: Map<(Size, Int), Exposure>, years: [Year], count: Int) 
 // Whether each of these jobs that's safety-critical has an exposure that covers this year.
 spec fn are_noted(by_job: Map<(Size, Int), Exposure>, year: Year, jobs: [Job]) -> Bool {
   every job in jobs {
-    if job.urgency is :critical {
+    if job.group is :critical {
       by_job.get((job.asset, job.due_since)) is some(exposure) and exposure.covers(year, job)
     }
   }
@@ -153,7 +153,7 @@ proof fn unsafe_again(assets: [Asset], years: [Year], elapsed: Size, at: Size) {
   require leaves_unsafe(years[elapsed], at) and years[elapsed + 1].defers(at)
   claim leaves_unsafe(years[elapsed + 1], at)
 
-  if years[elapsed].deferred_jobs().first_where(job => job.asset == at and job.urgency is :critical)
+  if years[elapsed].deferred_jobs().first_where(job => job.asset == at and job.group is :critical)
       is some(job) {
     deferred_work_comes_back(assets, years, elapsed, job)
   }

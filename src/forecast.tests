@@ -10,11 +10,11 @@ fn Year.waiting(self) -> List<Job> { @plan.deferred.map(left => left.job) }
 
 test "deferred work comes back more worn, dearer, and at last critical" {
   years = forecast([asset("P1", playground(), 40)], from_2027([0, 0, 0, 5000]), 10)
-  job = Job { asset: 0, condition: 40, urgency: :routine, due_since: 2027, cost: 1000 }
+  job = Job { asset: 0, condition: 40, group: :ordinary, due_since: 2027, cost: 1000 }
   expect years[0].waiting() == [job]
   expect years[1].waiting() == [Job { ..job, condition: 30, cost: 1100 }]
-  expect years[2].waiting() == [Job { ..job, condition: 20, urgency: :critical, cost: 1815 }]
-  expect years[3].plan.renewed == [Job { ..job, condition: 8, urgency: :critical, cost: 1996.50 }]
+  expect years[2].waiting() == [Job { ..job, condition: 20, group: :critical, cost: 1815 }]
+  expect years[3].plan.renewed == [Job { ..job, condition: 8, group: :critical, cost: 1996.50 }]
   expect years.map(year => year.backlog) == [1000, 1100, 1815, 0]
 }
 
@@ -122,7 +122,7 @@ test "vast safety prices that this year's work spares aren't refused, but a vast
 fn preventive(assets: [Asset], take amounts: List<Money>, opening: Reserve?) -> List<List<Size>> {
   forecast(assets, from_2027(amounts), 10, opening).map(year => {
     jobs = year.plan.renewed + year.waiting()
-    jobs.filter(job => job.is_preventive).map(job => job.asset)
+    jobs.filter(job => job.group is :preventive).map(job => job.asset)
   })
 }
 
@@ -329,7 +329,7 @@ fn ModelAsset.real(self) -> Asset {
 
 fn as_model(job: Job) -> ModelJob {
   (
-    job.urgency is :routine,
+    job.group is not :critical,
     not job.is_promised,
     job.condition.units / 100,
     job.due_since,
@@ -400,5 +400,5 @@ test "with a reserve, it agrees with the model, and a shortfall foretells unfund
   years = park.real_forecast()
   expect years.map(as_model_year) == model(park)
   expect years.map(year => year.shortfall > 0)
-    == years[1..].map(next => next.waiting().any(job => job.urgency is :critical)) + [false]
+    == years[1..].map(next => next.waiting().any(job => job.group is :critical)) + [false]
 }

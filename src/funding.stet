@@ -2,8 +2,8 @@
 
 import big { Integer }
 import ./jobs {
-  Job, ahead_of, cents, critical_cents, critical_or_preventive_cents, group, is_in_rank_order,
-  outranks, ranked,
+  Job, ahead_of, cents, critical_cents, critical_or_preventive_cents, is_in_rank_order, outranks,
+  ranked,
 }
 import ./money { Money }
 import ./outlook { Outlook, gap_after, shortfall, shortfall_after }
@@ -29,13 +29,13 @@ pub type Plan {
   claim cents(@renewed) + @unspent.units == @funds.units
   // Canceling all the routine work still wouldn't pay for an unfunded safety-critical job.
   claim every left in @deferred {
-    if left.job.urgency is :critical {
+    if left.job.group is :critical {
       left.job.cost.units > @funds.units - critical_cents(@renewed)
     }
   }
-  // Nor would canceling the third group pay for a preventive job that isn't held back.
+  // Nor would canceling the ordinary jobs pay for a preventive one that isn't held back.
   claim every left in @deferred {
-    if left.job.is_preventive and left.reason is not :held_back {
+    if left.job.group is :preventive and left.reason is not :held_back {
       left.job.cost.units > @funds.units - critical_or_preventive_cents(@renewed)
     }
   }
@@ -51,7 +51,7 @@ pub type Plan {
 
 // Whether it's a routine job that would make next year's shortfall larger than `earlier` leave it.
 spec fn harms_next_year(job: Job, earlier: [Job], funds: Money, outlook: Outlook?) -> Bool {
-  job.urgency is :routine
+  job.is_routine()
     and shortfall_after(earlier + [job], funds, outlook) > shortfall_after(earlier, funds, outlook)
 }
 
@@ -74,7 +74,7 @@ pub fn Plan.spent(self) -> Money {
 // Returns none if the job goes ahead. `unspent` and `gap` are as the jobs before it have left them.
 fn reason_to_wait(job: Job, unspent: Money, gap: Integer, outlook: Outlook?) -> Reason? {
   if job.cost > unspent { return :does_not_fit }
-  if job.urgency is :critical { return none }
+  if job.group is :critical { return none }
 
   Outlook { spared, cap, .. } = outlook else return none
   if_funded = shortfall(gap.sub(spared[job.asset]), unspent - job.cost, cap)
@@ -109,12 +109,12 @@ pub fn fund(jobs: [Job], funds: Money, outlook: Outlook? = none) -> Plan {
     invariant gap.value() == if outlook is some(next) { gap_after(renewed, next) } else { 0 }
 
     // While critical jobs are being decided, nothing has been spent on routine ones.
-    invariant if at < queue.size and queue[at].urgency is :critical {
+    invariant if at < queue.size and queue[at].group is :critical {
       critical_cents(renewed) == cents(renewed)
     }
 
-    // Nor has anything been spent on the third group, until its turn comes.
-    invariant if at < queue.size and group(queue[at]) < 3 {
+    // Nor has anything been spent on ordinary jobs, until their turn comes.
+    invariant if at < queue.size and queue[at].group is not :ordinary {
       critical_or_preventive_cents(renewed) == cents(renewed)
     }
 
@@ -142,24 +142,24 @@ pub fn fund(jobs: [Job], funds: Money, outlook: Outlook? = none) -> Plan {
 // an earlier group.
 pub proof fn is_passed_over_only_for_cheaper_work(plan: Plan, left: Job, chosen: Job) {
   require plan.deferred.has(Deferral { job: left, reason: :does_not_fit })
-  require plan.renewed.has(chosen) and group(left) <= group(chosen)
+  require plan.renewed.has(chosen) and not chosen.group.comes_before(left.group)
 
   // A promise is the better case.
   claim if left.is_promised and not chosen.is_promised { chosen.cost < left.cost }
 
   // So is a worse condition. Only a promise can outweigh that, and only within a group.
-  spec is_outweighed = group(left) == group(chosen) and chosen.is_promised and not left.is_promised
+  spec is_outweighed = left.group == chosen.group and chosen.is_promised and not left.is_promised
   claim if left.condition < chosen.condition and not is_outweighed { chosen.cost < left.cost }
 }
 
 // Safety work is never held back, and nor is anything in a year that doesn't look ahead.
 pub proof fn only_routine_work_is_held_back(plan: Plan, left: Deferral) {
   require plan.deferred.has(left) and left.reason is :held_back
-  claim left.job.urgency is :routine and plan.outlook is not none
+  claim left.job.is_routine() and plan.outlook is not none
 }
 
 // Safety work goes unfunded exactly when the funds can't pay for all of it.
 pub proof fn safety_waits_only_for_money(plan: Plan) {
-  claim jobs_of(plan.deferred).any(job => job.urgency is :critical)
+  claim jobs_of(plan.deferred).any(job => job.group is :critical)
     == (critical_cents(plan.renewed + jobs_of(plan.deferred)) > plan.funds.units)
 }

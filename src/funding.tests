@@ -1,14 +1,14 @@
-import ./assets { Urgency }
+import ./jobs { Group }
 
 fn routine(asset: Size, cost: Money) -> Job {
-  Job { asset, condition: 30, urgency: :routine, due_since: 2027, cost }
+  Job { asset, condition: 30, group: :ordinary, due_since: 2027, cost }
 }
 
-fn critical(asset: Size, cost: Money) -> Job { Job { ..routine(asset, cost), urgency: :critical } }
+fn critical(asset: Size, cost: Money) -> Job { Job { ..routine(asset, cost), group: :critical } }
 
 fn promised(job: Job) -> Job { Job { ..job, is_promised: true } }
 
-fn preventive(job: Job) -> Job { Job { ..job, is_preventive: true } }
+fn preventive(job: Job) -> Job { Job { ..job, group: :preventive } }
 
 fn held_back(job: Job) -> Deferral { Deferral { job, reason: :held_back } }
 
@@ -23,7 +23,7 @@ test "safety comes before routine work that's worse, older and cheaper" {
   expect renewed_assets([worse, critical(1, 100)], 100) == [1]
 }
 
-test "equally urgent jobs go by condition, then wait, then cost, then position" {
+test "jobs in one group go by condition, then wait, then cost, then position" {
   jobs = [
     routine(1, 20),
     routine(0, 20),
@@ -35,10 +35,10 @@ test "equally urgent jobs go by condition, then wait, then cost, then position" 
   expect renewed_assets(jobs.map(promised), 1000) == [4, 3, 2, 0, 1]
 }
 
-test "a promised job comes before one that's as urgent, worse, older and cheaper" {
-  urgency = each(Urgency.all)
-  worse = Job { ..routine(0, 10), urgency, condition: 0, due_since: 2020 }
-  expect renewed_assets([worse, promised(Job { ..routine(1, 100), urgency })], 100) == [1]
+test "a promised job comes before one in its group that's worse, older and cheaper" {
+  group = each(Group.all)
+  worse = Job { ..routine(0, 10), group, condition: 0, due_since: 2020 }
+  expect renewed_assets([worse, promised(Job { ..routine(1, 100), group })], 100) == [1]
 }
 
 test "safety comes before promised routine work" {

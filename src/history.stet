@@ -32,7 +32,7 @@ pub proof fn deferred_work_comes_back(assets: [Asset], years: [Year], elapsed: S
     again.asset == job.asset
       and again.due_since == job.due_since
       and (again.condition < job.condition or again.condition == job.condition == 0)
-      and if job.urgency is :critical { again.urgency is :critical }
+      and if job.group is :critical { again.group is :critical }
   }
 
   spec year = years[elapsed]

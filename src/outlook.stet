@@ -98,14 +98,6 @@ pub spec fn is_truly_tight(assets: [Asset], states: [State], next: NextYear?) ->
   next is some(ahead) and next_safety_cents(assets, states, [], ahead.prices) > ahead.budget.units
 }
 
-// Whether it's a routine job whose asset, left unrenewed, would be safety-critical next year.
-pub spec fn averts_danger(job: Job, assets: [Asset]) -> Bool {
-  job.urgency is :routine
-    and job.asset < assets.size
-    and assets[job.asset].kind.critical_at is some(limit)
-    and assets[job.asset].kind.worn(job.condition) <= limit
-}
-
 // Whether this is the outlook for assets that begin this year in these states.
 pub spec fn is_outlook(outlook: Outlook, assets: [Asset], states: [State], next: NextYear) -> Bool {
   outlook.spared.size == states.size == assets.size

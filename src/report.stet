@@ -1,26 +1,26 @@
 // Lays a forecast out for a terminal.
 
 import unicode { Align, format_table }
-import ./assets { Asset, Urgency }
+import ./assets { Asset }
 import ./exposures { Exposure, are_all_exposures, exposures, unfunded_critical }
 import ./funding { Plan, Reason }
 import ./history { is_history }
-import ./jobs { Job }
+import ./jobs { Group, Job }
 import ./money { Money }
 import ./planning { Year }
 import ./reserve { Movement }
 
 fn money_text(amount: Money) -> Text { amount.text().with_commas() }
 
-table renewed_status(urgency: Urgency) -> Str {
-  :critical => "renewed (safety)"
-  :routine  => "renewed"
+table renewed_status(group: Group) -> Str {
+  :critical                => "renewed (safety)"
+  :preventive or :ordinary => "renewed"
 }
 
-table deferred_status(urgency: Urgency, reason: Reason) -> Str {
-  :critical | _             => "UNFUNDED SAFETY"
-  :routine  | :does_not_fit => "deferred"
-  :routine  | :held_back    => "deferred (saving)"
+table deferred_status(group: Group, reason: Reason) -> Str {
+  :critical                | _             => "UNFUNDED SAFETY"
+  :preventive or :ordinary | :does_not_fit => "deferred"
+  :preventive or :ordinary | :held_back    => "deferred (saving)"
 }
 
 fn job_row(assets: [Asset], job: Job, status: Str) -> List<Text> {
@@ -49,12 +49,12 @@ fn job_rows(assets: [Asset], plan: Plan) -> List<List<Text>> {
   // Below the heading, there's a row for each job and no other.
   claim result.size == 1 + plan.renewed.size + plan.deferred.size
   claim every at, job in plan.renewed {
-    label = if job.urgency is :critical { "renewed (safety)" } else { "renewed" }
+    label = if job.group is :critical { "renewed (safety)" } else { "renewed" }
     shows_job(result[1 + at], label, assets, job)
   }
 
   claim every at, left in plan.deferred {
-    label = if left.job.urgency is :critical {
+    label = if left.job.group is :critical {
       "UNFUNDED SAFETY"
     } else if left.reason is :held_back {
       "deferred (saving)"
@@ -68,9 +68,9 @@ fn job_rows(assets: [Asset], plan: Plan) -> List<List<Text>> {
   var rows: List<List<Text>> = [
     ["Status", "Asset", "Type", "Condition", "Due since", "Cost", "Name"],
   ]
-  for job in plan.renewed { rows.push(job_row(assets, job, renewed_status(job.urgency))) }
+  for job in plan.renewed { rows.push(job_row(assets, job, renewed_status(job.group))) }
   for left in plan.deferred {
-    rows.push(job_row(assets, left.job, deferred_status(left.job.urgency, left.reason)))
+    rows.push(job_row(assets, left.job, deferred_status(left.job.group, left.reason)))
   }
 
   rows
@@ -96,7 +96,7 @@ pub fn year_section(assets: [Asset], year: Year) -> Text {
     }
   }
 
-  spec dangers = year.deferred_jobs().count(job => job.urgency is :critical)
+  spec dangers = year.deferred_jobs().count(job => job.group is :critical)
   claim if dangers > 0 {
     result.ends_with(
       "WARNING: {dangers.with_noun("safety-critical asset")} unfunded in {year.number}.\n\n"

@@ -1,14 +1,13 @@
 // What mustn't happen to a planner who keeps a reserve. These are proofs, and none of them runs.
 
-import ./assessment { is_assessment }
+import ./assessment { averts_danger, is_assessment }
 import ./assets { Asset }
 import ./forecast { Budgets, is_forecast }
 import ./funding { Deferral, safety_waits_only_for_money }
 import ./history { is_history }
 import ./jobs { Job, ahead_of, are_separate, cents, critical_cents, job_count }
 import ./outlook {
-  NextYear, averts_danger, is_truly_tight, next_safety_cents, outlook_is_true, safety_cents,
-  true_shortfall,
+  NextYear, is_truly_tight, next_safety_cents, outlook_is_true, safety_cents, true_shortfall,
 }
 import ./planning { Year, looks_ahead }
 import ./prices { Inflation, same_year_same_prices }
@@ -48,7 +47,7 @@ pub proof fn routine_work_does_no_harm(
   spec year = years[elapsed]
 
   require looks_ahead(year, assets) and year.next == next
-  require place < year.plan.renewed.size and year.plan.renewed[place].urgency is :routine
+  require place < year.plan.renewed.size and year.plan.renewed[place].is_routine()
 
   spec earlier = year.plan.renewed[..place]
   claim true_shortfall(
@@ -91,7 +90,7 @@ pub proof fn fitting_work_waits_only_for_safety(
 
   require job.cost.units <= year.plan.funds.units - cents(earlier)
 
-  claim job.urgency is :routine
+  claim job.is_routine()
     and year.next is some(next)
     and true_shortfall(assets, year.states, earlier + [job], year.plan.funds, next)
       > true_shortfall(assets, year.states, earlier, year.plan.funds, next)
@@ -122,11 +121,7 @@ pub proof fn prevention_is_not_crowded_out(
   require averts_danger(job, assets)
 
   spec for_safety = year.plan.renewed.sum(
-    each => if each.urgency is :critical or averts_danger(each, assets) {
-      each.cost.units
-    } else {
-      0
-    }
+    each => if each.group is :critical or averts_danger(each, assets) { each.cost.units } else { 0 }
   )
   claim job.cost.units > year.plan.funds.units - for_safety
 }
@@ -145,7 +140,7 @@ pub proof fn shortfall_comes_true(
   require elapsed < years.size and years.size == budgets.amounts.size
   claim (years[elapsed].shortfall > 0)
     == (elapsed + 1 < years.size
-      and years[elapsed + 1].deferred_jobs().any(job => job.urgency is :critical))
+      and years[elapsed + 1].deferred_jobs().any(job => job.group is :critical))
   claim if elapsed + 1 < years.size {
     years[elapsed].shortfall.units
       == max(critical_cents(years[elapsed + 1].jobs()) - years[elapsed + 1].plan.funds.units, 0)
@@ -171,7 +166,7 @@ proof fn safety_work_comes_as_foreseen(assets: [Asset], year: Year, after: Year)
 
   // Each job adds just its own asset's safety cost.
   prove every job in after.jobs() {
-    costs[job.asset] == if job.urgency is :critical { job.cost.units } else { 0 }
+    costs[job.asset] == if job.group is :critical { job.cost.units } else { 0 }
   }
 
   sum_by_asset(after.jobs(), costs)
