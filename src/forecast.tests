@@ -2,14 +2,12 @@ import ./assets { AssetType, Band, Measure, Points }
 import ./jobs { Job }
 import ./money { Amount }
 import ./prices { Percent }
-import ./samples { asset, bench, playground }
-
-fn from_2027(take amounts: List<Money>) -> Budgets { Budgets { first_year: 2027, amounts } }
+import ./samples { asset, bench, budgets_from_2027, fragile_bench, playground }
 
 fn Year.waiting(self) -> List<Job> { @plan.deferred.map(left => left.job) }
 
 test "deferred work comes back more worn, dearer, and at last critical" {
-  years = forecast([asset("P1", playground(), 40)], from_2027([0, 0, 0, 5000]), 10)
+  years = forecast([asset("P1", playground(), 40)], budgets_from_2027([0, 0, 0, 5000]), 10)
   job = Job { asset: 0, condition: 40, group: :ordinary, due_since: 2027, cost: 1000 }
   expect years[0].waiting() == [job]
   expect years[1].waiting() == [Job { ..job, condition: 30, cost: 1100 }]
@@ -19,14 +17,14 @@ test "deferred work comes back more worn, dearer, and at last critical" {
 }
 
 test "a renewed asset wears from new, and comes due afresh" {
-  years = forecast([asset("B1", bench(), 10)], from_2027([0, 100, 100, 100]), 0)
+  years = forecast([asset("B1", bench(), 10)], budgets_from_2027([0, 100, 100, 100]), 0)
   expect years.map(year => year.states[0].condition) == [10, 0, 65, 30]
   expect years.map(year => year.plan.renewed.map(job => job.due_since)) == [[], [2027], [], [2030]]
 }
 
 test "a promise lasts until the first renewal, whether its asset is sound or waiting" {
   memorial = Asset { ..asset("B1", bench(), 100), is_promised: true }
-  years = forecast([memorial], from_2027([100, 100, 0, 0, 100, 100, 100]), 0)
+  years = forecast([memorial], budgets_from_2027([100, 100, 0, 0, 100, 100, 100]), 0)
   expect years.map(year => year.waiting().map(job => job.is_promised))
     == [[], [], [true], [true], [], [], []]
   expect years.map(year => year.plan.renewed.map(job => job.is_promised))
@@ -37,34 +35,36 @@ test "a job that's held back is still promised the next year" {
   assets = [
     asset("B1", bench(), 0),
     Asset { ..asset("B2", bench(), 30), is_promised: true },
-    asset("G1", AssetType { ..bench(), critical_at: 30 }, 60),
+    asset("G1", fragile_bench(), 60),
   ]
-  years = forecast(assets, from_2027([100, 0, 100]), 0, Reserve { balance: 0 })
+  years = forecast(assets, budgets_from_2027([100, 0, 100]), 0, Reserve { balance: 0 })
   expect years[0].plan.deferred.map(left => left.reason) == [:held_back, :held_back]
   expect years.map(year => year.plan.renewed.map(job => job.asset)) == [[], [2], [1]]
 }
 
 test "without a reserve, leftover money doesn't roll over" {
-  years = forecast([asset("B1", bench(), 0)], from_2027([99, 99, 99]), 0)
+  years = forecast([asset("B1", bench(), 0)], budgets_from_2027([99, 99, 99]), 0)
   expect years.all(year => year.plan.renewed.is_empty() and year.backlog == 100)
 }
 
-test "an empty inventory spends nothing" {
-  expect forecast([], from_2027([50]), 3).map(year => year.plan.unspent) == [50]
+test "a year with nothing due spends nothing" {
+  assets: List<Asset> = each([asset("B1", bench(), 100)], [])
+  expect forecast(assets, budgets_from_2027([50]), 3).map(year => year.plan.unspent) == [50]
 }
 
 test "a price or a backlog that's too large to hold fails" {
   band = Band { up_to: 100, decline: 1, unit_cost: Amount.units(Int.max_value()) }
   dear = asset("B1", AssetType { ..bench(), bands: [band] }, 0)
-  expect forecast([dear], from_2027([0, 0]), 1) fails TooCostly { year: 2028 }
-  expect forecast([dear, dear], from_2027([0]), 0) fails TooCostly { year: 2027 }
+  expect forecast([dear], budgets_from_2027([0, 0]), 1) fails TooCostly { year: 2028 }
+  expect forecast([dear, dear], budgets_from_2027([0]), 0) fails TooCostly { year: 2027 }
 }
 
 test "the largest backlog is accepted, and so is any price that doesn't come up" {
   largest = Amount.units(Int.max_value())
   kind = AssetType { ..bench(), bands: [Band { up_to: 100, decline: 1, unit_cost: largest }] }
   assets = [asset("B1", kind, 0), asset("B2", kind, 100)]
-  expect forecast(assets, from_2027([0, 0]), 0).map(year => year.backlog) == [largest, largest]
+  expect forecast(assets, budgets_from_2027([0, 0]), 0).map(year => year.backlog)
+    == [largest, largest]
 }
 
 // Returns what each year brings in, carries out and lets lapse.
@@ -75,36 +75,39 @@ fn movements(years: [Year]) -> List<(Money, Money, Money)> {
 }
 
 test "a reserve pays for what no one budget could" {
-  years = forecast([asset("B1", bench(), 0)], from_2027([40, 40, 40]), 0, Reserve { balance: 5 })
+  years =
+    forecast([asset("B1", bench(), 0)], budgets_from_2027([40, 40, 40]), 0, Reserve { balance: 5 })
   expect years.map(year => year.plan.spent()) == [0, 0, 100]
   expect movements(years) == [(5, 45, 0), (45, 85, 0), (85, 25, 0)]
 }
 
 test "what's above the cap lapses, and neither the reserve nor its cap inflates" {
-  years = forecast([], from_2027([30, 30.01, 0]), 50, Reserve { balance: 0, cap: 60 })
+  years = forecast([], budgets_from_2027([30, 30.01, 0]), 50, Reserve { balance: 0, cap: 60 })
   expect movements(years) == [(0, 30, 0), (30, 60, 0.01), (60, 60, 0)]
 }
 
 test "funds that are too large to hold fail" {
   largest = Amount.units(Int.max_value())
-  expect forecast([], from_2027([largest, 0]), 0, Reserve { balance: 0 })[1].plan.funds == largest
-  expect forecast([], from_2027([largest, 0.01]), 0, Reserve { balance: 0 }) fails TooRich {
+  expect forecast([], budgets_from_2027([largest, 0]), 0, Reserve { balance: 0 })[1].plan.funds
+    == largest
+  expect forecast([], budgets_from_2027([largest, 0.01]), 0, Reserve { balance: 0 }) fails TooRich {
     year: 2028,
   }
 
-  expect forecast([], from_2027([largest, largest]), 0, Reserve { balance: 0, cap: 0 }).size == 2
+  expect forecast([], budgets_from_2027([largest, largest]), 0, Reserve { balance: 0, cap: 0 }).size
+    == 2
 }
 
 test "the shortfall counts an asset that isn't due yet, at next year's condition and price" {
-  assets = [asset("B1", bench(), 0), asset("G1", AssetType { ..bench(), critical_at: 30 }, 60)]
-  years = forecast(assets, from_2027([100, 5]), 10, Reserve { balance: 0 })
+  assets = [asset("B1", bench(), 0), asset("G1", fragile_bench(), 60)]
+  years = forecast(assets, budgets_from_2027([100, 5]), 10, Reserve { balance: 0 })
   expect years[0].plan.deferred.map(left => left.reason) == [:held_back]
   expect years.map(year => year.shortfall) == [5, 0]
 }
 
 test "the shortfall counts a renewed asset that's a danger again the next year" {
   kind = AssetType { ..bench(), due_at: 70, critical_at: 70 }
-  years = forecast([asset("G1", kind, 0)], from_2027([130, 0]), 0, Reserve { balance: 0 })
+  years = forecast([asset("G1", kind, 0)], budgets_from_2027([130, 0]), 0, Reserve { balance: 0 })
   expect years[0].plan.spent() == 100 and years[0].shortfall == 70
 }
 
@@ -112,15 +115,15 @@ test "vast safety prices that this year's work spares aren't refused, but a vast
   vast = Band { up_to: 10, decline: 1, unit_cost: Amount.units(Int.max_value()) }
   kind = AssetType { ..bench(), critical_at: 10, bands: bench().bands + [vast] }
   assets = [asset("B1", kind, 20), asset("B2", kind, 20)]
-  expect forecast(assets, from_2027([200, 0]), 5, Reserve { balance: 0 })[0].shortfall == 0
-  expect forecast(assets, from_2027([100, 0]), 5, Reserve { balance: 0 }) fails TooCostly {
+  expect forecast(assets, budgets_from_2027([200, 0]), 5, Reserve { balance: 0 })[0].shortfall == 0
+  expect forecast(assets, budgets_from_2027([100, 0]), 5, Reserve { balance: 0 }) fails TooCostly {
     year: 2028,
   }
 }
 
 // The assets whose jobs are preventive in each year.
 fn preventive(assets: [Asset], take amounts: List<Money>, opening: Reserve?) -> List<List<Size>> {
-  forecast(assets, from_2027(amounts), 10, opening).map(year => {
+  forecast(assets, budgets_from_2027(amounts), 10, opening).map(year => {
     jobs = year.plan.renewed + year.waiting()
     jobs.filter(job => job.group is :preventive).map(job => job.asset)
   })
@@ -147,10 +150,11 @@ test "a job is preventive even if its renewal spares next year nothing" {
 }
 
 type Worn = Int where 20 <= it <= 45
+type BenchCount = Int where 1 <= it <= 3
 type Hundreds = Int where 0 <= it <= 50
 
 test "a promised bench never waits while an unpromised one that's no cheaper is renewed" (
-  benches: [(Worn, Few, Bool); 4],
+  benches: [(Worn, BenchCount, Bool); 4],
   playgrounds: [(Worn, Bool); 2],
   budgets: [Hundreds; 3],
   cap: Hundreds?,
@@ -165,7 +169,7 @@ test "a promised bench never waits while an unpromised one that's no cheaper is 
     assets.push(Asset { ..asset("P", playground(), Points(condition)), is_promised })
   }
 
-  amounts = from_2027(budgets.map(budget => Amount(budget * 100)))
+  amounts = budgets_from_2027(budgets.map(budget => Amount(budget * 100)))
   opening = Reserve { balance: 0, cap: cap.map(limit => Money(limit * 100)) }
   for year in forecast(assets, amounts, 0, opening) {
     waiting = year.waiting().filter(job => job.asset < benches.size and job.is_promised)
@@ -358,7 +362,7 @@ fn ModelPark.real_forecast(self) -> List<Year> {
     cap: cap.map(limit => Money(limit)),
   })
 
-  budgets = from_2027(@budgets.map(amount => Amount(amount)))
+  budgets = budgets_from_2027(@budgets.map(amount => Amount(amount)))
   forecast(@items.map(item => item.real()), budgets, Percent(@rate), opening)
 }
 

@@ -1,14 +1,12 @@
 import ./assets { AssetType, Points }
-import ./forecast { Budgets, forecast }
+import ./forecast { forecast }
 import ./reserve { Reserve }
-import ./samples { asset, bench, playground }
+import ./samples { asset, bench, budgets_from_2027, fragile_bench, playground }
 
-fn from_2027(assets: [Asset], take amounts: List<Money>) -> List<Year> {
-  forecast(assets, Budgets { first_year: 2027, amounts }, 0)
+// A forecast from 2027, with no inflation and no reserve.
+fn plain_forecast(assets: [Asset], take amounts: List<Money>) -> List<Year> {
+  forecast(assets, budgets_from_2027(amounts), 0)
 }
-
-// A bench that's dangerous two years after each renewal.
-fn fragile_bench() -> AssetType { AssetType { ..bench(), critical_at: 30 } }
 
 test "a year lists its work, its spending and its backlog" {
   assets = [
@@ -18,7 +16,7 @@ test "a year lists its work, its spending and its backlog" {
     Asset { ..asset("P1", playground(), 20), name: "Elm Street" },
     asset("P2", playground(), 25),
   ]
-  expect year_section(assets, from_2027(assets, [1650])[0]) == """
+  expect year_section(assets, plain_forecast(assets, [1650])[0]) == """
     == 2027 ==
     Status            Asset  Type        Condition  Due since      Cost  Name
     renewed (safety)  P1     playground         20       2027  1,500.00  Elm Street
@@ -34,7 +32,7 @@ test "a year lists its work, its spending and its backlog" {
 }
 
 test "a quiet forecast says so" {
-  years = from_2027([], [10])
+  years = plain_forecast([], [10])
   expect year_section([], years[0])
     == "== 2027 ==\nNothing is due.\n\nSpent 0.00 of 10.00 on 0 renewals. Backlog: 0.00 for 0 assets.\n\n"
   expect summary([], years).ends_with("\n\nNo safety-critical work goes unfunded.\n")
@@ -42,7 +40,7 @@ test "a quiet forecast says so" {
 
 test "the summary tells apart each time that an asset is left unsafe" {
   assets = [asset("B1", fragile_bench(), 0)]
-  expect summary(assets, from_2027(assets, [0, 99, 1000, 0, 0])) == """
+  expect summary(assets, plain_forecast(assets, [0, 99, 1000, 0, 0])) == """
     == Summary ==
     Year    Budget   Spent  Unspent  Backlog  Renewed  Deferred  Unfunded safety
     2027      0.00    0.00     0.00   100.00        0         1                1
@@ -61,7 +59,7 @@ test "the summary tells apart each time that an asset is left unsafe" {
 
 test "with a reserve, the summary follows the money" {
   assets = [asset("B1", bench(), 0)]
-  budgets = Budgets { first_year: 2027, amounts: [70, 1000] }
+  budgets = budgets_from_2027([70, 1000])
   expect summary(assets, forecast(assets, budgets, 0, Reserve { balance: 5, cap: 60 })) == """
     == Summary ==
     Year    Budget  Brought in   Spent  Carried out  Lapsed  Backlog  Renewed  Deferred  Unfunded safety
@@ -75,17 +73,17 @@ test "with a reserve, the summary follows the money" {
 
 test "a name can't forge a line or control the terminal" {
   assets = [Asset { ..asset("B\n1", fragile_bench(), 0), name: "x\nrenewed\u{1b}[2J" }]
-  years = from_2027(assets, [0])
+  years = plain_forecast(assets, [0])
   text = year_section(assets, years[0]) + summary(assets, years)
   expect not text.contains("\nrenewed") and not text.contains("\n1") and not text.contains("\u{1b}")
 }
 
 type WholeCondition = Int where 0 <= it <= 100
-type Hundreds = Int where 0 <= it <= 40
+type BudgetSteps = Int where 0 <= it <= 40  // Each test says how much money a step is.
 
 test "each unfunded danger is named in its year and at the end" (
   conditions: List<WholeCondition>,
-  budgets: [Hundreds; 8],
+  budgets: [BudgetSteps; 8],
 ) {
   var assets = List<Asset>()
   for at, condition in conditions {
@@ -93,7 +91,7 @@ test "each unfunded danger is named in its year and at the end" (
     assets.push(asset("A{at}", kind, Points(condition)))
   }
 
-  years = from_2027(assets, budgets.map(budget => Money(budget * 100)))
+  years = plain_forecast(assets, budgets.map(steps => Money(steps * 100)))
   ending = summary(assets, years).lines().map(line => line.words().list())
   for year in years {
     named = year_section(assets, year)
@@ -113,14 +111,14 @@ test "each unfunded danger is named in its year and at the end" (
 
 test "the closing list's outcomes are the renewals that were made" (
   conditions: List<WholeCondition>,
-  budgets: [Hundreds; 8],
+  budgets: [BudgetSteps; 8],
 ) {
   // The last of these types is dangerous again in the year after its renewal.
   kinds = [playground(), fragile_bench(), AssetType { ..bench(), due_at: 70, critical_at: 70 }]
   var assets = List<Asset>()
   for at, condition in conditions { assets.push(asset("{at}", kinds[at % 3], Points(condition))) }
 
-  years = from_2027(assets, budgets.map(budget => Money(budget * 50)))
+  years = plain_forecast(assets, budgets.map(steps => Money(steps * 50)))
   text = summary(assets, years)
   (_, list) = text.cut_text("Outcome")
   for line in (list else "\n").lines()[1..] {

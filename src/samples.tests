@@ -1,6 +1,8 @@
-// Assets that several modules' tests share.
+// Assets and budgets that several modules' tests share.
 
 import ./assets { Asset, AssetType, Band, Condition }
+import ./forecast { Budgets }
+import ./money { Money }
 
 pub fn playground() -> AssetType {
   AssetType {
@@ -24,6 +26,13 @@ pub fn bench() -> AssetType {
   }
 }
 
+// A bench that's dangerous two years after each renewal.
+pub fn fragile_bench() -> AssetType { AssetType { ..bench(), critical_at: 30 } }
+
 pub fn asset(id: Str, take kind: AssetType, condition: Condition) -> Asset {
   Asset { id, name: "", kind: Frozen.of(kind), quantity: 1, condition }
+}
+
+pub fn budgets_from_2027(take amounts: List<Money>) -> Budgets {
+  Budgets { first_year: 2027, amounts }
 }
