@@ -12,7 +12,9 @@ import ./samples { asset, budgets_from_2027 }
 
 type Tens = Int where 0 <= it <= 10
 type Few = Int where 1 <= it <= 3
-type ModelRate = Int where -20 <= it <= 50
+type ModelInflation = Int where -20 <= it <= 50
+
+data ModelBand { decline: Few, cost: Tens }  // The decline is in tens of points.
 
 data ModelAsset {
   condition: Tens,
@@ -20,19 +22,24 @@ data ModelAsset {
   due_at: Tens,
   critical_at: Tens?,
   poor_up_to: Tens,
-  sound: (Few, Tens),  // the decline and the cost above `poor_up_to`
-  poor: (Few, Tens),
+  sound: ModelBand,  // This applies above `poor_up_to`.
+  poor: ModelBand,
   is_promised: Bool,
 }
 
-// Whether a job is routine, and then its place in its group: has no promise, condition, due since,
-// cents and position.
-type ModelJob = (Bool, Bool, Int, Int, Int, Int)
+data ModelJob {
+  at: Int,  // This is the asset's position.
+  is_critical: Bool,
+  is_promised: Bool,
+  condition: Int,
+  due_since: Int,
+  cents: Int,
+}
 
 // Thresholds have to be below new, so those of 10 stand for 0.
 fn below_new(tens: Tens) -> Int { tens % 10 * 10 }
 
-fn ModelAsset.rates(self, condition: Int) -> (Few, Tens) {
+fn ModelAsset.band(self, condition: Int) -> ModelBand {
   if condition <= below_new(@poor_up_to) { @poor } else { @sound }
 }
 
@@ -40,26 +47,31 @@ fn ModelAsset.is_critical(self, condition: Int) -> Bool {
   @critical_at is some(limit) and condition <= below_new(limit)
 }
 
-fn ModelAsset.worn(self, condition: Int) -> Int { max(condition - @rates(condition).0 * 10, 0) }
+fn ModelAsset.worn(self, condition: Int) -> Int {
+  max(condition - @band(condition).decline * 10, 0)
+}
 
 fn ModelAsset.price(self, condition: Int, rate: Int, elapsed: Int) -> Int {
-  exact = @rates(condition).1 * 100 * @quantity * (100 + rate).pow(elapsed)
+  exact = @band(condition).cost * 100 * @quantity * (100 + rate).pow(elapsed)
   (2 * exact + 100.pow(elapsed)) / (2 * 100.pow(elapsed))
 }
 
-data ModelPark { items: List<ModelAsset>, budgets: List<Int>, rate: Int, reserve: (Int, Int?)? }
+data ModelReserve { balance: Int, cap: Int? }
+data ModelPark { items: List<ModelAsset>, budgets: List<Int>, rate: Int, reserve: ModelReserve? }
+
+data ModelMovement { brought_in: Int, carried_out: Int, lapsed: Int }
 
 data ModelYear {
   renewed: List<ModelJob> = [],
   deferred: List<ModelJob> = [],
   held_back: List<ModelJob> = [],
-  movement: (Int, Int, Int)? = none,
+  movement: ModelMovement? = none,
   shortfall: Int = 0,
 }
 
 fn ModelPark.carried(self, left: Int) -> Int {
-  (_, cap) = @reserve else return 0
-  if cap is some(limit) { min(left, limit * 100) } else { left }
+  reserve = @reserve else return 0
+  if reserve.cap is some(limit) { min(left, limit * 100) } else { left }
 }
 
 // Goes through the whole park afresh, as if the year ended with these conditions and cents.
@@ -78,11 +90,13 @@ fn ModelPark.ranked(self, due: [ModelJob], elapsed: Int, conditions: [Int]) -> L
   // A year is tight if it would have a shortfall with nothing renewed and nothing carried out.
   is_tight = @shortfall(elapsed, conditions, 0) > 0
   var critical = List<ModelJob>(), preventive = List<ModelJob>(), rest = List<ModelJob>()
-  for job in due.sorted() {
-    (is_routine, _, condition, _, _, at) = job
-    if not is_routine {
+  in_order =
+    due.sorted_by(job => (not job.is_promised, job.condition, job.due_since, job.cents, job.at))
+  for job in in_order {
+    item = @items[job.at]
+    if job.is_critical {
       critical.push(job)
-    } else if is_tight and @items[at].is_critical(@items[at].worn(condition)) {
+    } else if is_tight and item.is_critical(item.worn(job.condition)) {
       preventive.push(job)
     } else {
       rest.push(job)
@@ -94,34 +108,37 @@ fn ModelPark.ranked(self, due: [ModelJob], elapsed: Int, conditions: [Int]) -> L
 
 fn model(park: ModelPark) -> List<ModelYear> {
   var conditions = park.items.map(item => item.condition * 10), waiting = Map<Int, Int>()
-  var years = List<ModelYear>(), brought_in = (park.reserve?.0 else 0) * 100
+  var years = List<ModelYear>(), brought_in = (park.reserve?.balance else 0) * 100
   for elapsed, budget in park.budgets {
     var due = List<ModelJob>()
     for at, item in park.items {
       condition = conditions[at]
       is_critical = item.is_critical(condition)
       if not is_critical and condition > below_new(item.due_at) { continue }
-      price = item.price(condition, park.rate, elapsed)
-      was_renewed = years.any(year => year.renewed.any(job => job.5 == at))
-      has_no_promise = was_renewed or not item.is_promised
-      since = waiting.get(at) else (2027 + elapsed)
-      due.push((not is_critical, has_no_promise, condition, since, price, at))
+      was_renewed = years.any(year => year.renewed.any(job => job.at == at))
+      due.push(ModelJob {
+        at,
+        is_critical,
+        is_promised: item.is_promised and not was_renewed,
+        condition,
+        due_since: waiting.get(at) else (2027 + elapsed),
+        cents: item.price(condition, park.rate, elapsed),
+      })
     }
 
     var left = budget * 100 + brought_in, year = ModelYear {}
     for job in park.ranked(due, elapsed, conditions) {
-      (is_routine, _, _, _, price, at) = job
       var if_renewed = copy conditions
-      if_renewed[at] = 100
-      if price > left {
+      if_renewed[job.at] = 100
+      if job.cents > left {
         year.deferred.push(job)
-      } else if is_routine
-          and park.shortfall(elapsed, if_renewed, left - price)
+      } else if not job.is_critical
+          and park.shortfall(elapsed, if_renewed, left - job.cents)
             > park.shortfall(elapsed, conditions, left) {
         year.deferred.push(job)
         year.held_back.push(job)
       } else {
-        left -= price
+        left -= job.cents
         conditions = if_renewed
         year.renewed.push(job)
       }
@@ -129,12 +146,12 @@ fn model(park: ModelPark) -> List<ModelYear> {
 
     carried_out = park.carried(left)
     if park.reserve is not none {
-      year.movement = (brought_in, carried_out, left - carried_out)
+      year.movement = ModelMovement { brought_in, carried_out, lapsed: left - carried_out }
     }
 
     year.shortfall = park.shortfall(elapsed, conditions, left)
     brought_in = carried_out
-    waiting = Map.of(year.deferred, job => (job.5, job.3))
+    waiting = Map.of(year.deferred, job => (job.at, job.due_since))
     years.push(year)
     for at, item in park.items { conditions[at] = item.worn(conditions[at]) }
   }
@@ -142,8 +159,10 @@ fn model(park: ModelPark) -> List<ModelYear> {
   years
 }
 
-fn model_band(up_to: Int, rates: (Few, Tens)) -> Band {
-  Band { up_to: Points(up_to), decline: Points(rates.0 * 10), unit_cost: Amount(rates.1) }
+// The rest translates between the model's values and the program's.
+
+fn ModelBand.real(self, up_to: Int) -> Band {
+  Band { up_to: Points(up_to), decline: Points(@decline * 10), unit_cost: Amount(@cost) }
 }
 
 fn ModelAsset.real(self) -> Asset {
@@ -151,7 +170,7 @@ fn ModelAsset.real(self) -> Asset {
     name: "any",
     due_at: Points(below_new(@due_at)),
     critical_at: @critical_at.map(limit => Points(below_new(limit))),
-    bands: [model_band(100, @sound), model_band(below_new(@poor_up_to), @poor)],
+    bands: [@sound.real(100), @poor.real(below_new(@poor_up_to))],
   }
 
   Asset {
@@ -162,14 +181,14 @@ fn ModelAsset.real(self) -> Asset {
 }
 
 fn as_model(job: Job) -> ModelJob {
-  (
-    job.group is not :critical,
-    not job.is_promised,
-    job.condition.units / 100,
-    job.due_since,
-    job.cost.units,
-    job.asset,
-  )
+  ModelJob {
+    at: job.asset,
+    is_critical: job.group is :critical,
+    is_promised: job.is_promised,
+    condition: job.condition.units / 100,
+    due_since: job.due_since,
+    cents: job.cost.units,
+  }
 }
 
 fn as_model_year(year: Year) -> ModelYear {
@@ -179,17 +198,19 @@ fn as_model_year(year: Year) -> ModelYear {
     held_back: year.plan.deferred
       .filter(left => left.reason is :held_back)
       .map(left => as_model(left.job)),
-    movement: year.reserve.map(
-      each => (each.brought_in.units, each.carried_out.units, each.lapsed.units)
-    ),
+    movement: year.reserve.map(each => ModelMovement {
+      brought_in: each.brought_in.units,
+      carried_out: each.carried_out.units,
+      lapsed: each.lapsed.units,
+    }),
     shortfall: year.shortfall.units,
   }
 }
 
 fn ModelPark.real_forecast(self) -> List<Year> {
-  opening = @reserve.map(((balance, cap)) => Reserve {
-    balance: Amount(balance),
-    cap: cap.map(limit => Money(limit)),
+  opening = @reserve.map(reserve => Reserve {
+    balance: Amount(reserve.balance),
+    cap: reserve.cap.map(limit => Money(limit)),
   })
 
   budgets = budgets_from_2027(@budgets.map(amount => Amount(amount)))
@@ -203,7 +224,7 @@ fn without_promises(items: [ModelAsset]) -> List<ModelAsset> {
 test "the forecast agrees with a plain model" (
   items: List<ModelAsset>,
   budgets: [Tens; 7],
-  rate: ModelRate,
+  rate: ModelInflation,
 ) {
   park = ModelPark {
     items: each(items, without_promises(items)),
@@ -218,12 +239,12 @@ test "the forecast agrees with a plain model" (
 test "with a reserve, it agrees with the model, and a shortfall foretells unfunded safety work" (
   items: List<ModelAsset>,
   budgets: [Tens; 7],
-  rate: ModelRate,
+  rate: ModelInflation,
   balance: Tens,
   room: Tens?,
 ) {
   scale = each(1, 3)
-  reserve = (balance, room.map(extra => balance + extra))
+  reserve = ModelReserve { balance, cap: room.map(extra => balance + extra) }
   park = ModelPark {
     items: each(items, without_promises(items)),
     budgets: budgets.map(budget => budget * scale),
