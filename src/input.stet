@@ -263,7 +263,7 @@ pub fn read_assets(text: Str, types: Map<Text, Frozen<AssetType>>) -> List<Asset
 
   var assets = List<Asset>(), lines_by_id = Map<Text, Int>()
   var sheet = Sheet.open(text, asset_columns)
-  check_promised_heading(sheet.row())
+  check_promised_heading(sheet.header())
   spec names = sheet.names
   spec rows = sheet.rows_left()
   while sheet.next() {

@@ -9,8 +9,14 @@ pub data Mistake { line: Int?, message: Text }
 // `names` are the header's, as keys, and there's one cell for each.
 pub type Row { pub readonly names: [Text], cells: [Text], pub readonly line: Int }
 
-// A file that's being read, a row at a time.
-pub type Sheet { reader: csv.Reader, pub readonly names: List<Text> }
+// A file that's being read, a row at a time. `headings` are the header's cells as they're written,
+// and `names` are their keys.
+pub type Sheet {
+  reader: csv.Reader,
+  headings: List<Text>,
+  header_line: Int,
+  pub readonly names: List<Text>,
+}
   claim @reader.separator_byte() == ',' and not @reader.is_exact()
 
 // A row as the csv library defines it, before anything is made of its cells.
@@ -117,10 +123,14 @@ pub fn Sheet.open(text: Str, columns: [Str]) -> Sheet {
 
   // `csv.named_reader` would refuse a line of spaces for having too few cells.
   var reader = csv.reader(text, ',')
-  names = if next_filled(edit reader) { reader.row.map(unicode.name_key) } else { List<Text>() }
-  check_header(names, reader.line, columns)
-  Sheet { reader, names }
+  headings = if next_filled(edit reader) { copy reader.row } else { List<Text>() }
+  header_line = reader.line
+  names = headings.map(unicode.name_key)
+  check_header(names, header_line, columns)
+  Sheet { reader, headings, header_line, names }
 }
+
+pub fn Sheet.header(self) -> Row { Row { names: @names, cells: @headings, line: @header_line } }
 
 // Moves to the next row that isn't blank, or returns false at the end of the file.
 pub fn Sheet.next(edit self) -> Bool {
@@ -137,7 +147,7 @@ pub fn Sheet.next(edit self) -> Bool {
   true
 }
 
-// The row that `next` moved to, or the header if it hasn't been called yet.
+// The row that `next` has just moved to.
 pub fn Sheet.row(self) -> Row {
   Row { names: @names, cells: @reader.row, line: @reader.line }
 }

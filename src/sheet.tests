@@ -24,6 +24,12 @@ test "a blank row is skipped wherever it is, however many cells it has" {
   expect sizes(blank) fails Mistake { line: none, .. }
 }
 
+test "the header is kept as it's written, however far the file has been read" {
+  var sheet = Sheet.open("\nId, SIZE \nx,1\n", [])
+  for _ in 0..each(0..3) { _ = sheet.next() }
+  expect sheet.header().cell("size") == "SIZE" and sheet.header().line == 2
+}
+
 test "a file may end in spaces" { expect sizes("id,size\nx,1\n  ") == [("x", 1)] }
 
 test "a row with anything in it has to have as many cells as the header" {
@@ -107,11 +113,12 @@ fn as_csv(rows: [List<Text>], ending: Str) -> Text {
   rows.map(cells => cells.join(",") + ending).join("")
 }
 
-fn rows_read(text: Str) -> List<List<Text>> {
-  var rows = List<List<Text>>()
+// Reads the whole file, and returns the line of each row below the header.
+fn lines_read(text: Str) -> List<Int> {
+  var lines = List<Int>()
   var sheet = Sheet.open(text, [])
-  while sheet.next() { rows.push(copy sheet.row().cells) }
-  rows
+  while sheet.next() { lines.push(sheet.row().line) }
+  lines
 }
 
 test "a file with stray quotes is refused, so that they can't lose a row" (
@@ -126,7 +133,7 @@ test "a file with stray quotes is refused, so that they can't lose a row" (
   for (row, column, slip) in slips {
     (down, across) = (1 + row % height, column % width)
     rows[down][across] = slip.typed_in(tidy[down][across])
-    expect rows_read(as_csv(rows, ending)) fails Mistake { .. }
+    expect lines_read(as_csv(rows, ending)) fails Mistake { .. }
   }
 }
 
@@ -141,14 +148,7 @@ test "no cell may hold a line break, in any row or column" (
   var rows = grid(width, height)
   down = row % rows.size
   rows[down][column % width] = "\"{note}\""
-  expect rows_read(as_csv(rows, "\r\n")) fails Mistake { line: down + 1, message: line_break }
-}
-
-fn lines_read(text: Str) -> List<Int> {
-  var lines = List<Int>()
-  var sheet = Sheet.open(text, [])
-  while sheet.next() { lines.push(sheet.row().line) }
-  lines
+  expect lines_read(as_csv(rows, "\r\n")) fails Mistake { line: down + 1, message: line_break }
 }
 
 // The lines that a person would take for rows, which is all that aren't blank, but for the first.
