@@ -1,9 +1,13 @@
 # Park Asset Renewal Forecaster
 
-`renewals` forecasts which playgrounds, paths and benches each year's budget can renew. It funds
-safety first, carries the rest forward as it wears and its price rises, and prints each year's work,
-spending and backlog. It ends with a summary, and a list of all the safety-critical work that goes
-unfunded.
+`renewals` is a terminal command for a parks planner. It forecasts which playgrounds, paths and
+benches each year's budget can renew. It funds safety first, and carries the rest forward as it wears
+and its price rises. It prints each year's work, spending and backlog, then a summary, and last a
+list of all the safety-critical work that goes unfunded.
+
+## Running a forecast
+Run these two commands in the project's top folder. The first builds the program, and the second
+forecasts the small park in example/.
 
     stet build -o tmp/renewals
     tmp/renewals --assets example/assets.csv --budgets example/budgets.csv \
@@ -22,98 +26,130 @@ That prints [example/forecast.txt](example/forecast.txt), which begins:
     Spent 74,625.00 of 120,000.00 on 3 renewals. Backlog: 170,000.00 for 2 assets.
     WARNING: 1 safety-critical asset unfunded in 2027.
 
-It exits with 0 for any finished forecast, even one with warnings, 1 for a bad file or sums too
-large to count, 2 for a bad command line, and 3 if the report couldn't be written.
+Each row is a *job*, which is the renewal of one asset that's due. A job is either *safety-critical*
+or *routine*. The *backlog* is what all the year's unfunded jobs, of both kinds, would cost in that
+year.
+
+The command exits with 0 for any finished forecast, even one with warnings. It exits with 1 for a bad
+file or sums that are too large to count, 2 for a bad command line, and 3 if the report couldn't be
+written.
 
 ## What you supply
-Each file is comma-separated UTF-8 with a header row, and other columns are ignored. Condition runs
-from 100 (new) down to 0. Numbers have up to two decimal places, and no currency sign or commas.
-A point is always the decimal mark, so 60.000 is sixty. A file that repeats a column's name is
-refused, even if that column isn't used. So is an inventory with no assets, as is a budgets file with
-no years.
+You give the command four files, and `--inflation`, which is a yearly percentage with up to four
+decimal places. An asset's condition runs from 100 (new) down to 0.
+
+| Option | Columns | Meaning |
+|-|-|-|
+| `--assets` | `id,type,quantity,condition`, and `name` and `promised` if you like | This is the inventory in the first budget year. `quantity` is in the type's own unit, such as benches or metres of path. |
+| `--budgets` | `year,budget` | These are the years to forecast, with no gaps. Each budget is in its own year's money. |
+| `--types` | `type,due_at,critical_at` | An asset is due at `due_at` or below. It's safety-critical at `critical_at` or below, which may be `never`. |
+| `--conditions` | `type,up_to,decline,cost` | A row covers the conditions from `up_to` down to just above the type's next row. It gives the points that are lost in a year, and the cost of renewing one unit at the first year's prices. Each type needs a row for 100. |
+
+Each file is comma-separated UTF-8 with a header row. The order of its rows and columns makes no
+difference, and other columns are ignored. Numbers have up to two decimal places, and no currency
+sign or commas. A point is always the decimal mark, so 60.000 is sixty. A file that repeats a
+column's name is refused, even if that column isn't used. So is an inventory with no assets, and a
+budgets file with no years.
 
 A quoted cell may hold commas and doubled quotes, but **no cell may hold a line break**, even in the
 header or a column that's ignored. A pair of stray quotes, such as ditto marks, would otherwise hide
 the rows between them. The file is refused, with the line on which that row begins.
 
-| Option | Columns | Meaning |
-|-|-|-|
-| `--assets` | `id,type,quantity,condition`, and `name` and `promised` if you like | The inventory in the first budget year. `quantity` is in the type's own unit, such as benches or metres of path. |
-| `--budgets` | `year,budget` | The years to forecast, with no gaps. Each budget is in its own year's money. |
-| `--types` | `type,due_at,critical_at` | An asset is due at `due_at` or below, and safety-critical at `critical_at` or below, which may be `never`. |
-| `--conditions` | `type,up_to,decline,cost` | For conditions from `up_to` down to just above the type's next row: the points lost in a year, and the cost of renewing one unit at the first year's prices. Each type needs a row for 100. |
-
-`--inflation` is a yearly percentage, with up to four decimal places.
-
-## How a year goes
-1. Each asset that's due is priced at its condition's cost × its quantity × the inflation since the
-   first year, rounded once to the nearest cent.
-2. The jobs are ranked in groups: safety-critical first, then preventive (only with a reserve, as is
-   said below), then the rest. Within a group, those that are promised come first, then the worst
-   condition, the longest wait, the lowest cost and the id.
-3. Going down that list, each job is funded in full if the money that's left covers it. One that
-   doesn't fit is deferred, and doesn't hold up those below it. Without a reserve, leftover money
-   doesn't roll over.
-4. Renewed assets go back to 100. Then every asset, renewed or not, takes a year's decline.
-
-The backlog is what all the year's unfunded work would cost in that year, safety-critical or not.
-
-## Promised renewals
-If a renewal has been promised, such as the memorial benches', put `yes` in the inventory's
-`promised` column. The other cells are `no` or blank, which means no. Case and the spaces around the
-word don't matter, and anything else refuses the file.
+### Promised renewals
+If an asset's renewal has been promised, put `yes` in the inventory's `promised` column. The other
+cells are `no` or blank, which means no. Case and the spaces around the word don't matter, and
+anything else refuses the file.
 
     id,name,type,quantity,condition,promised
     B1,Pond,bench,1,10,
     B2,Memorial,bench,1,40,yes
 
-If there's no `promised` column, a heading that begins with `promis` in any case, such as `Promised?`
-or `promise`, refuses the file. Beside a true `promised` column, it's ignored. **Other misspellings,
-such as `pormised`, go unnoticed:** the column is ignored, and then nothing is promised.
+A promise only changes the order of the jobs, in step 2 below. It doesn't make an asset due any
+sooner, or change its price or wear, and the report doesn't mark it. It lasts until the asset's first
+renewal, however long that takes.
 
-- When a promised asset is due, its job goes ahead of those that aren't promised, whatever their
-  condition, wait or cost. **Safety still comes first:** a promised routine job ranks below every
-  safety-critical one, and below every preventive one unless it's preventive too. A promise only
-  takes a job to the front of its own group.
-- A promise only changes the order. It doesn't make an asset due any sooner, or change its price or
-  wear, and the report doesn't mark it. A promised job is deferred if it doesn't fit, and with a
-  reserve it may be held back like any other.
-- The promise lasts until the asset's first renewal, however long that takes. From then on the asset
-  ranks like any other.
+If there's no `promised` column, a heading that begins with `promis` in any case, such as `Promised?`
+or `promise`, refuses the file. Beside a true `promised` column, such a heading is ignored.
 
 ## Saving up in a reserve
-A reserve lets a park save for safety work that costs more than one budget. `--reserve AMOUNT` turns
-it on and gives its opening balance, which may be 0. `--reserve-cap AMOUNT` limits what a year may
-carry out, and by default nothing does. The opening balance can't be above the cap.
+Money that a year doesn't spend is normally lost. A *reserve* keeps it, so that a park can save for
+safety work that costs more than one budget. `--reserve AMOUNT` turns it on and gives its opening
+balance, which may be 0. `--reserve-cap AMOUNT` limits what a year may carry out, and by default
+nothing does. The opening balance can't be above the cap.
 
-- A year's funds are its budget plus the reserve that it brings in. What it doesn't spend is carried
-  out, up to the cap, and the rest lapses. The reserve earns nothing, and the cap doesn't inflate.
+    tmp/renewals --assets example/assets.csv --budgets example/budgets.csv \
+      --types example/types.csv --conditions example/conditions.csv --inflation 3.5 --reserve 0
+
+That prints [example/forecast-with-reserve.txt](example/forecast-with-reserve.txt), which begins:
+
+    == 2027 ==
+    Status             Asset  Type        Condition  Due since       Cost  Name
+    renewed (safety)   PA-1   path               19       2027  54,600.00  Lakeside loop
+    UNFUNDED SAFETY    PG-1   playground         28       2027  95,000.00  Elm Street play area
+    deferred           PG-2   playground         36       2027  75,000.00  Riverside adventure park
+    deferred (saving)  BE-1   bench              24       2027   7,200.00  Bandstand benches
+    deferred (saving)  PA-2   path               38       2027  12,825.00  Rose garden walk
+
+    Spent 54,600.00 of 120,000.00 on 1 renewal. Backlog: 190,025.00 for 4 assets.
+    Reserve: 0.00 brought in, 65,400.00 carried out, 0.00 lapsed.
+    Safety work in 2028 will be 11,250.00 short.
+    WARNING: 1 safety-critical asset unfunded in 2027.
+
+Here the benches and the rose garden walk wait, so that their money is kept for next year's safety
+work. Each year says what became of the reserve, and gives any shortfall that it ends with. The
+summary has columns for what's brought in, carried out and lapsed.
+
+- A year's *funds* are its budget plus the reserve that it brings in. What it doesn't spend is
+  carried out, up to the cap, and the rest lapses. The reserve earns nothing, and the cap doesn't
+  inflate.
 - The *shortfall* is what all of next year's safety-critical jobs would cost, less next year's
-  budget, less what would be carried out, and never below 0. It's reckoned as if nothing more were
+  budget, less what would be carried out, and is never below 0. It's reckoned as if nothing more were
   renewed this year, at next year's conditions and prices, and includes assets that aren't due yet.
   The last year has none.
 - A year is *tight* if next year's safety-critical jobs, were nothing at all renewed this year, would
-  cost more than next year's budget alone. Equal isn't tight, and the last year never is.
-- In a tight year, a routine job is *preventive* if its asset, left unrenewed, would be
-  safety-critical next year. It ranks above the other routine jobs, in the tables too. Otherwise it's
-  routine: it has the same statuses, and is funded, deferred or held back by the same test.
-- In step 3, a safety-critical job is funded if the funds that are left cover it. A routine job has
-  to fit too, and is held back, as `deferred (saving)`, if funding it would make the shortfall
-  larger than it is at that job's turn. So routine work may use money that would lapse anyway, and a
-  job goes ahead if it spares next year at least its own cost. Each job is decided once.
+  cost more than next year's budget alone. It isn't tight if the two are equal. The last year is never
+  tight, and nor is any year without a reserve.
 
-**The reserve looks only one year ahead.** It holds nothing back for a danger that's two or more
-years off, so routine work may spend money that a later year turns out to need.
+## How a year goes
+1. **Each job is priced** at its condition's cost × its quantity × the inflation since the first
+   year, rounded once to the nearest cent.
+2. **The jobs are ranked** in three groups.
+   - Safety-critical jobs come first.
+   - *Preventive* jobs come next. A routine job is preventive if the year is tight and its asset, left
+     unrenewed, would be safety-critical next year. In all but its rank, it's a routine job.
+   - *Ordinary* jobs, which are all the other routine ones, come last.
 
-Each year then says what became of the reserve, and gives any shortfall that it ends with. The
-summary has columns for what's brought in, carried out and lapsed.
+   Within a group, promised jobs come first. Ties then go to the worst condition, the longest wait,
+   the lowest cost and the id, in that order. So a promise never takes a job ahead of an earlier
+   group. The report lists the renewed jobs in this order, and then the others.
+3. **Each job gets one turn,** going down that list, and is funded in full if the funds that are left
+   cover it.
+   - A job that doesn't fit is deferred, and doesn't hold up those below it. So routine work may use
+     money that's too little for an unfunded safety-critical job.
+   - With a reserve, a routine job that fits is *held back* if funding it would make the shortfall
+     larger than it is at that job's turn, even if it's promised. The report shows it as
+     `deferred (saving)`. So routine work may use money that would lapse anyway, and a job goes ahead
+     if it spares next year at least its own cost.
+4. **The park wears.** Renewed assets go back to 100. Then every asset, renewed or not, takes a
+   year's decline.
 
-    Spent 100.00 of 450.50 on 1 renewal. Backlog: 1,200.00 for 2 assets.
-    Reserve: 50.50 brought in, 300.00 carried out, 50.50 lapsed.
-    Safety work in 2028 will be 400.00 short.
+## Limits to know about
+- **A thousands comma goes unnoticed if its row also leaves off a last cell.** Under
+  `id,type,quantity,condition,notes`, the row `PA-1,path,1,080,10` is read as 1 metre at condition
+  80, which hides a danger.
+- **Other misspellings of `promised`, such as `pormised`, go unnoticed.** If a heading doesn't begin
+  with `promis`, its column is ignored, and then nothing is promised.
+- **A job that's held back gets no second turn that year,** so a promised one can wait while an
+  unpromised one is renewed. For example, a promised path is held back, then the renewal of a
+  playground clears the shortfall, and an unpromised bench gets the money that's left.
+- **The reserve looks only one year ahead.** It holds nothing back for a danger that's two or more
+  years off, so routine work may spend money that a later year turns out to need.
 
 ## What's proved
-**Reading.** For files that are accepted:
+Stet's prover checks what follows for every input, and `stet prove` runs it. The tests try only some
+inputs, and `stet test --scripts` runs them.
+
+**Reading.** These hold for files that are accepted.
 - Each row of the inventory that isn't blank becomes exactly one asset, with that row's id, name,
   type, quantity, condition and promise. There are no other assets, and no two have the same id,
   even in a different case.
@@ -130,8 +166,8 @@ name. That may not be what you meant.
 
 **The forecast.**
 - It always ends, and can't crash, short of running out of memory or stack.
-- It's refused only for a sum above about 92 quadrillion: either the cost of renewing every asset at
-  its dearest in one year, or a reserve's opening balance plus the budgets so far.
+- It's refused only for a sum above about 92 quadrillion. That's either the cost of renewing every
+  asset at its dearest in one year, or a reserve's opening balance plus the budgets so far.
 - No year spends more than its funds, which are its budget and any reserve that it brings in.
 - Jobs are ranked as in step 2, and each is funded if and only if it fits when its turn comes and
   isn't held back for the reserve. Without a reserve, nothing is held back.
@@ -163,12 +199,12 @@ name. That may not be what you meant.
   turn, and a job that fits at its turn is held back only if it's routine and would.
 - Tight years and preventive jobs are just those defined above, so there are none without a reserve.
 - Unless it's held back, a preventive job waits only if the funds, less the safety-critical and
-  preventive work that was funded, can't cover it. So other routine work never takes money that could
-  have paid for it, even if it's promised.
+  preventive work that was funded, can't cover it. So an ordinary job, even a promised one, never
+  takes money that could have paid for it.
 - A year has a shortfall exactly when the next year leaves safety-critical work unfunded. It's just
   what that year's funds lack to pay for all of its safety-critical work.
 
-**The report.** If it's written in full:
+**The report.** These hold if it's written in full.
 - It has each year's section in order, and then the summary, which ends with the closing list.
 - A year's table has one row for each job, with its asset's id and its cost. The row says UNFUNDED
   SAFETY if and only if the job is safety-critical and deferred, and the year then ends with a
@@ -182,22 +218,22 @@ These proofs cover what goes into each table, and that the table is printed. Lin
 writing an amount as 1,250.00, are only tested.
 
 ## What's only tested
-- That good files are accepted, and that bad ones are refused with the right message and line.
-- That stray quotes are refused, and that each line below the header that isn't blank is exactly one
-  row of an accepted file.
-- That a near miss in the `promised` heading is refused.
-- That the order of the rows in the other three files makes no difference, nor the order of the
-  columns. Generated parks are written to untidy, shuffled files, and run through the command.
-- The rest of the report: its layout, the types, names, conditions and "due since" years as they're
-  printed, each year's line of totals, the amounts in the reserve's line, and the summary table.
-  Also that the closing list gives each danger only once, and the exit codes.
-- That an inventory with no promises gets the very report that it did before there were any.
-- That a bad reserve or cap is refused, and its option is named.
-- That a forecast isn't refused for a vast price that never comes up, or for vast budgets that a cap
-  keeps from piling up.
-- That reading the files and printing the report never crash.
-- Size: 50,000 assets over 30 years are forecast, with and without a reserve and promises, and each
+- Good files are accepted, and bad ones are refused with the right message and line.
+- Stray quotes are refused, and each line below the header that isn't blank is exactly one row of an
+  accepted file.
+- A near miss in the `promised` heading is refused.
+- The order of the columns makes no difference, and nor does the order of the rows in the budgets,
+  types and conditions files. Generated parks are written to untidy, shuffled files, and run through
+  the command.
+- The rest of the report is right. That covers its layout, the types, names, conditions and "due
+  since" years as they're printed, each year's line of totals, the amounts in the reserve's line, and
+  the summary table. The closing list gives each danger only once.
+- The exit codes are as given above. A bad reserve or cap is refused, and its option is named.
+- A `promised` column with no yes in it gives the same report as no such column.
+- A forecast isn't refused for a vast price that never comes up, or for vast budgets that a cap keeps
+  from piling up.
+- Reading the files and printing the report don't crash.
+- A park of 50,000 assets is forecast over 30 years, with and without a reserve and promises, and each
   year's rows add up to its totals. That takes a second or two, but no test holds it to a time.
-
-Whole forecasts are also compared with a separate plain model, on generated parks, with and without
-a reserve and promises.
+- Whole forecasts agree with a separate plain model, on generated parks, with and without a reserve
+  and promises.
