@@ -60,7 +60,6 @@ pub proof fn routine_work_does_no_harm(
 
   if year.plan.outlook is some(outlook) {
     prove are_separate(year.plan.renewed, assets.size)
-    prove earlier + [year.plan.renewed[place]] == year.plan.renewed[..place + 1]
     outlook_is_true(outlook, assets, year.states, earlier, year.plan.funds, next)
     outlook_is_true(
       outlook,
